@@ -1,0 +1,50 @@
+// The command: it reads the arguments and the tune, and prints the report.
+import cli
+import io
+import system
+import ./notation
+import ./tune { Tune }
+
+// Tests whether a tune works as a round.
+data Options {
+  tune: cli.FileOrDash,  // the tune's notes, or - for standard input
+}
+
+Options is cli.Cli { tune as "TUNE" }
+
+// The ways that a run can fail. Each one holds the message for the user.
+type Failure = bad_tune(Text) | read_failed(Text) | write_failed(Text)
+
+fn read_tune(path: Path?) -> Tune {
+  bytes = io.reader_or_stdin(path).read_all() catch e { fail Failure.read_failed("{e}") }
+  notation.parse(bytes.utf8_lossy()) catch e {
+    fail Failure.bad_tune(match e {
+      notation.Mistake(at) => "line {at.line}, at {at.word}: {at.problem.advice}"
+      notation.NoNotes(_) => "the tune has no notes to sing"
+    })
+  }
+}
+
+fn run(options: Options) {
+  song = read_tune(options.tune.path())
+  io.with_stdout(add => add("{song.notes.size.with_noun("note", "notes")}\n")) catch e {
+    fail Failure.write_failed("the report is incomplete: {e}")
+  }
+}
+
+fn report_error(exit_code: u8, message: Str) -> u8 {
+  io.report(exit_code, "round: {system.unquoted_line(message)}")
+}
+
+fn main() -> u8 {
+  options = cli.read<Options>("round") catch e { return cli.report(e) }
+  run(options) catch failure {
+    return match failure {
+      :bad_tune(message) => report_error(1, message)
+      :read_failed(message) => report_error(2, message)
+      :write_failed(message) => report_error(3, message)
+    }
+  }
+
+  0
+}

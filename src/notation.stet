@@ -1,0 +1,126 @@
+// Reads a tune from the text that README.md describes.
+import ./tune {
+  Accidental, BeatsPerBar, Length, Letter, Meter, Note, Octave, Pitch, Tempo, Tune, ticks_per_beat,
+}
+
+pub table Problem | advice: Str {
+  bad_pitch       | "expected a note such as C4, F#4 or Bb3, or r for a rest"
+  bad_length      | "expected a length above 0 and up to 1000 beats, such as 2, 1.5 or 1/3"
+  too_fine        | "a length has to be a whole number of 24ths of a beat"
+  bad_beats       | "expected 1 to 64 beats in a bar, as in `beats: 3`"
+  bad_tempo       | "expected 10 to 1000 beats a minute, as in `tempo: 120`"
+  late_setting    | "settings go above the first note"
+  uneven_bar      | "the bar before this note has too many or too few beats"
+}
+
+pub data Mistake { line: Int, word: Text, problem: Problem }
+pub data NoNotes {}
+
+type Reader {
+  tune: Tune = Tune { notes: [] },
+  ticks: Int = 0,
+  has_bar_line: Bool = false,
+  // A bar line in the wrong place is only a mistake once a note follows it, since a tune with a
+  // pickup ends on a short bar.
+  is_after_uneven_bar: Bool = false,
+}
+
+pub fn parse(text: Str) -> Tune {
+  var reader = Reader {}
+  for index, line in text.trim_prefix("\u{feff}").lines() {
+    words = without_comment(line)
+    if words.first() is some(name) and name is "beats:" | "tempo:" {
+      reader.set(name, words[1..].join(" ")) catch problem {
+        fail Mistake { line: index + 1, word: name, problem }
+      }
+
+      continue
+    }
+
+    for word in words {
+      reader.add(word) catch problem { fail Mistake { line: index + 1, word, problem } }
+    }
+  }
+
+  if reader.tune.notes.all(note => note.pitch is none) { fail NoNotes {} }
+  reader.tune
+}
+
+// A # only starts a comment at the start of a word, since it's also the sign for a sharp.
+fn without_comment(line: Str) -> List<Text> {
+  var words = List<Text>()
+  for word in line.replace("|", " | ").words() {
+    if word.starts_with("#") { break }
+    words.push(word)
+  }
+
+  words
+}
+
+fn Reader.set(edit self, name: Str, value: Str) {
+  if @ticks > 0 { fail Problem.late_setting }
+  if name == "beats:" {
+    number = value.to_int() else fail Problem.bad_beats
+    @tune.meter.beats_per_bar = BeatsPerBar.of(number) else fail Problem.bad_beats
+  } else {
+    number = value.to_int() else fail Problem.bad_tempo
+    @tune.tempo = Tempo.of(number) else fail Problem.bad_tempo
+  }
+}
+
+fn Reader.add(edit self, word: Str) {
+  if word == "|" { return @add_bar_line() }
+  if @is_after_uneven_bar { fail Problem.uneven_bar }
+  note = parse_note(word)
+  @ticks += note.ticks
+  @tune.notes.push(note)
+}
+
+// A short first bar is a pickup. Any other bar line only checks the lengths before it.
+fn Reader.add_bar_line(edit self) {
+  if @ticks == 0 { return }
+  if not @has_bar_line and @ticks < @tune.meter.bar_ticks() { @tune.meter.pickup = @ticks }
+  @has_bar_line = true
+  @is_after_uneven_bar = @tune.meter.ticks_into_bar(@ticks) != 0
+}
+
+fn parse_note(word: Str) -> Note {
+  (name, length) = word.trim_suffix("!").cut(':')
+  pitch: Pitch? = if name is "r" | "R" {
+    none
+  } else {
+    some(parse_pitch(name) else fail Problem.bad_pitch)
+  }
+
+  Note { pitch, ticks: parse_length(length else "1"), is_locked: word.ends_with("!") }
+}
+
+fn parse_pitch(name: Str) -> Pitch? {
+  if name.size < 2 or not name.is_ascii() { return none }
+  sign = name[1..name.size - 1]
+
+  Pitch {
+    letter: try Letter.from_name(name[..1].lower_ascii()),
+    accidental: try Accidental.all.first_where(accidental => accidental.sign == sign),
+    octave: try Octave.of(try name[name.size - 1].to_digit(10)),
+  }
+}
+
+fn parse_length(text: Str) -> Length {
+  (numerator, denominator) = parse_fraction(text) else fail Problem.bad_length
+  if denominator == 0 { fail Problem.bad_length }
+  scaled = numerator.checked_mul(ticks_per_beat) else fail Problem.bad_length
+  if scaled % denominator != 0 { fail Problem.too_fine }
+  Length.of(scaled / denominator) else fail Problem.bad_length
+}
+
+// Reads 2, 3/2 or 1.5 as a numerator and a denominator.
+fn parse_fraction(text: Str) -> (Int, Int)? {
+  if text.cut('/') is (above, some(below)) {
+    return (try above.parse_digits(10), try below.parse_digits(10))
+  }
+
+  (whole, fraction) = text.cut('.')
+  decimals = fraction else ""
+  (try "{whole}{decimals}".parse_digits(10), try 10.checked_pow(decimals.size))
+}

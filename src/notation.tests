@@ -1,0 +1,55 @@
+fn keys(text: Str) -> List<u8?> { parse(text).notes.map(note => note.pitch.map(p => p.key())) }
+fn lengths(text: Str) -> List<Int> { parse(text).notes.map(note => Int(note.ticks)) }
+
+test "pitches, rests and locks" {
+  expect keys("C4 f#4 Bb3 bb3 b3 r R") == [60, 66, 58, 58, 59, none, none]
+  expect parse("C4! D4 E4:2!").notes.map(note => note.is_locked) == [true, false, true]
+}
+
+test "a length is a whole number, a decimal or a fraction of beats" {
+  expect lengths("C4 C4:2 C4:1.5 C4:.25 C4:1/3 r:3/8 C4:1000") == [24, 48, 36, 6, 8, 9, 24_000]
+}
+
+test "settings, comments, a byte-order mark and Windows line ends" {
+  song = parse("\u{feff}# A waltz\r\nbeats: 3  # in a bar\r\ntempo: 90\r\n\r\nC#4:3 # D4\r\n")
+  expect song.meter == Meter { beats_per_bar: 3 } and song.tempo == 90 and song.notes.size == 1
+}
+
+test "only a short first bar is a pickup" {
+  expect parse("G3 | C4:4 | C4:3").meter.pickup == 24
+  expect parse("| C4:4|C4:6 D4:2 ||").meter.pickup == 0
+  expect parse("G3 | C4:4 | C4:3 |") succeeds
+  expect parse("C4:4 | C4:3 | C4:4") fails Mistake { problem: :uneven_bar, .. }
+  expect parse("C4:5 | C4:3") fails Mistake { problem: :uneven_bar, .. }
+}
+
+test "a mistake names its line and its word" {
+  expect parse("C4\n\nD4 H4") fails Mistake { line: 3, word: "H4", problem: :bad_pitch }
+}
+
+test "bad pitches are refused" {
+  expect parse(each("C", "C9", "C##4", "4", "é4", "!", ":2", "C4!:2", "C-1")) fails Mistake {
+    problem: :bad_pitch,
+    ..,
+  }
+}
+
+test "bad lengths are refused" {
+  length = each("", "0", "-1", "1/0", "1001", ".", "x", "1/2/3", "9223372036854775807")
+  expect parse("C4:{length}") fails Mistake { problem: :bad_length, .. }
+  expect parse(each("C4:1/5", "C4:0.33")) fails Mistake { problem: :too_fine, .. }
+}
+
+test "bad settings are refused" {
+  expect parse(each("beats: 0", "beats: 3/4", "beats:", "beats: 3 C4")) fails Mistake {
+    problem: :bad_beats,
+    ..,
+  }
+
+  expect parse("tempo: 5") fails Mistake { problem: :bad_tempo, .. }
+  expect parse("C4\nbeats: 3") fails Mistake { problem: :late_setting, .. }
+}
+
+test "a tune needs something to sing" {
+  expect parse(each("", "# nothing", "r r")) fails NoNotes {}
+}

@@ -1,0 +1,55 @@
+// A tune: its notes, and the bars that they fall in.
+
+// Time is counted in ticks. 24 divides into both eighths and thirds of a beat.
+pub const ticks_per_beat = 24
+pub const max_note_beats = 1000
+
+pub type Length = Int where 1 <= it <= max_note_beats * ticks_per_beat
+pub type BeatsPerBar = Int where 1 <= it <= 64
+pub type Tempo = Int where 10 <= it <= 1000
+pub type Octave = Int where 0 <= it <= 8
+
+pub table Letter | semitones: u8 {
+  c              | 0
+  d              | 2
+  e              | 4
+  f              | 5
+  g              | 7
+  a              | 9
+  b              | 11
+}
+
+pub table Accidental | sign: Str | semitones: i8 {
+  natural            | ""        | 0
+  sharp              | "#"       | 1
+  flat               | "b"       | -1
+}
+
+// A pitch keeps its spelling, so that a B flat is never shown as an A sharp.
+pub data Pitch { letter: Letter, accidental: Accidental, octave: Octave }
+
+// The pitch's key on a keyboard, numbered as in MIDI, where middle C is 60.
+pub fn Pitch.key(self) -> u8 {
+  u8(12 * (@octave + 1) + Int(@letter.semitones) + Int(@accidental.semitones))
+}
+
+// A note with no pitch is a rest.
+pub data Note { pitch: Pitch?, ticks: Length, is_locked: Bool = false }
+
+// `pickup` is the number of ticks before the first full bar.
+pub data Meter { beats_per_bar: BeatsPerBar = 4, pickup: Size = 0 }
+
+pub data Tune { notes: List<Note>, meter: Meter = Meter {}, tempo: Tempo = 100 }
+
+pub fn Tune.ticks(self) -> Int { @notes.sum(note => note.ticks) }
+
+pub fn Meter.bar_ticks(self) -> Int { @beats_per_bar * ticks_per_beat }
+
+// How far into its bar a tick of the tune is. A pickup is the end of a bar.
+pub fn Meter.ticks_into_bar(self, tick: Int) -> Int { (tick - @pickup).floor_mod(@bar_ticks()) }
+
+test "middle C is key 60, and an accidental can cross into another octave" {
+  expect Pitch { letter: :c, accidental: :natural, octave: 4 }.key() == 60
+  expect Pitch { letter: :c, accidental: :flat, octave: 4 }.key() == 59
+  expect Pitch { letter: :b, accidental: :sharp, octave: 8 }.key() == 120
+}
