@@ -1,4 +1,4 @@
-fn keys(text: Str) -> List<u8?> { parse(text).notes.map(note => note.pitch.map(p => p.key())) }
+fn keys(text: Str) -> List<u8?> { parse(text).notes.map(note => note.key()) }
 fn lengths(text: Str) -> List<Int> { parse(text).notes.map(note => Int(note.ticks)) }
 
 test "pitches, rests and locks" {

@@ -2,6 +2,8 @@
 //
 // The tune is treated as a loop, as it is once every group has come in. So when one group starts
 // again, its beginning is scored against the ending that the others are still singing.
+part proofs/score
+
 import ./tune { Meter, Tune, ticks_per_beat }
 
 pub type Groups = Int where 2 <= it <= 1 << 20
@@ -33,6 +35,8 @@ pub fn interval(key: u8, other: u8) -> Interval { Interval.all[(Int(key) - Int(o
 
 // How much a clash stands out at a tick of the tune.
 pub fn accent(meter: Meter, tick: Int) -> u8 {
+  claim 1 <= result <= 4
+
   into_bar = meter.ticks_into_bar(tick)
   beat = into_bar / ticks_per_beat
   if into_bar % ticks_per_beat >= ticks_per_beat / 2 { return 1 }
@@ -47,22 +51,46 @@ pub fn accent(meter: Meter, tick: Int) -> u8 {
 // What a singer is doing for one tick. `note` is an index into the tune's notes.
 pub data Tick { note: Size, key: u8?, accent: u8 }
 
+pub spec fn is_tick_of(song: Tune, at: Size, tick: Tick) -> Bool {
+  tick.note < song.notes.size
+    and song.start(tick.note) <= at < song.start(tick.note) + song.notes[tick.note].ticks
+    and tick.key == song.notes[tick.note].key()
+    and tick.accent == accent(song.meter, at)
+}
+
 // The tune, with an item for each of its ticks.
 pub fn timeline(song: Tune) -> List<Tick> {
+  claim result.size == song.notes.sum(note => note.ticks)
+
+  // Each tick belongs to the note that's sung then, and has that note's pitch.
+  claim every at, tick in result { is_tick_of(song, at, tick) }
+
   var line = List<Tick>()
   for index, note in song.notes {
-    key = note.pitch.map(pitch => pitch.key())
-    for _ in 0..note.ticks {
-      line.push(Tick { note: index, key, accent: accent(song.meter, line.size) })
+    invariant line.size == song.start(index)
+    invariant every at, tick in line { is_tick_of(song, at, tick) }
+
+    for held in 0..note.ticks {
+      invariant line.size == song.start(index) + held
+      invariant every at, tick in line { is_tick_of(song, at, tick) }
+
+      line.push(Tick { note: index, key: note.key(), accent: accent(song.meter, line.size) })
     }
   }
 
   line
 }
 
+pub spec fn is_dissonant(a: Int, b: Int) -> Bool { (a - b).abs() % 12 is 1 | 2 | 6 | 10 | 11 }
+
 // The cost of two singers' ticks sounding together. Each singer feels the beat from their own place
 // in the tune, so if their bar lines differ, the stronger accent counts.
 pub fn points(one: Tick, other: Tick) -> u16 {
+  // Seconds, sevenths and the tritone cost something on any beat, and nothing else does.
+  claim if one.accent > 0 {
+    (result > 0) == (one.key is some(a) and other.key is some(b) and is_dissonant(a, b))
+  }
+
   (some(key), some(other_key)) = (one.key, other.key) else return 0
   u16(interval(key, other_key).harshness) * u16(max(one.accent, other.accent))
 }
@@ -74,19 +102,62 @@ pub fn behind(line: [Tick], tick: Int, lag: Int) -> Tick {
   line[(tick - lag).floor_mod(line.size)]
 }
 
+// These define the score, and are never run. `singing` is what a group that entered at `entry` is
+// doing at the time `now`, and `heard` is what two groups cost over one whole turn of the loop.
+pub spec fn singing(line: [Tick], entry: Int, now: Int) -> Tick {
+  require line.size > 0
+
+  line[(now - entry).floor_mod(line.size)]
+}
+
+pub spec fn cost_at(line: [Tick], entry: Int, later_entry: Int, now: Int) -> Int {
+  if line.size == 0 {
+    0
+  } else {
+    points(singing(line, entry, now), singing(line, later_entry, now))
+  }
+}
+
+pub spec fn heard(line: [Tick], entry: Int, later_entry: Int) -> Int {
+  range_list(0, line.size).sum(now => cost_at(line, entry, later_entry, now))
+}
+
+pub spec fn heard_with_earlier(line: [Tick], gap: Int, group: Int) -> Int {
+  range_list(0, group).sum(earlier => heard(line, earlier * gap, group * gap))
+}
+
+pub spec fn every_pair(line: [Tick], gap: Int, groups: Int) -> Int {
+  range_list(0, groups).sum(group => heard_with_earlier(line, gap, group))
+}
+
 // The score of two groups, one of them `lag` ticks behind the other, over one turn of the loop.
 fn pair_score(line: [Tick], lag: Int) -> Int {
+  claim result == heard(line, 0, lag)
+
   var total = 0
-  for tick, leader in line { total += points(leader, behind(line, tick, lag)) }
+  for tick, leader in line {
+    invariant total == range_list(0, tick).sum(now => cost_at(line, 0, lag, now))
+
+    total += points(leader, behind(line, tick, lag))
+  }
+
   total
 }
 
 // The score of every pair of groups, added up. It's 0 if nothing clashes.
 pub fn total(line: [Tick], round: Round) -> Int {
+  claim result == every_pair(line, round.spacing * ticks_per_beat, round.groups)
+
+  spec gap = round.spacing * ticks_per_beat
+
   // Pairs that are equally far apart hear the same clashes. So each group clashes with the earlier
   // ones as the group before it did, and with the first group too.
   var sum = 0, with_earlier_groups = 0
   for group in 1..round.groups {
+    invariant with_earlier_groups == heard_with_earlier(line, gap, group - 1)
+    invariant sum == every_pair(line, gap, group)
+
+    proof one_more_group(line, gap, group - 1)
     with_earlier_groups += pair_score(line, round.entry(group))
     sum += with_earlier_groups
   }

@@ -36,12 +36,21 @@ pub fn Pitch.key(self) -> u8 {
 // A note with no pitch is a rest.
 pub data Note { pitch: Pitch?, ticks: Length, is_locked: Bool = false }
 
+pub fn Note.key(self) -> u8? { @pitch.map(pitch => pitch.key()) }
+
 // `pickup` is the number of ticks before the first full bar.
 pub data Meter { beats_per_bar: BeatsPerBar = 4, pickup: Size = 0 }
 
 pub data Tune { notes: List<Note>, meter: Meter = Meter {}, tempo: Tempo = 100 }
 
 pub fn Tune.ticks(self) -> Int { @notes.sum(note => note.ticks) }
+
+// The tick at which a note begins.
+pub spec fn Tune.start(self, index: Int) -> Int {
+  require 0 <= index <= @notes.size
+
+  @notes[..index].sum(note => note.ticks)
+}
 
 pub fn Meter.bar_ticks(self) -> Int { @beats_per_bar * ticks_per_beat }
 

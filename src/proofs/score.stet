@@ -1,0 +1,56 @@
+// Why it's enough to score each distance between two groups once.
+part of score
+
+proof fn repeats(line: [Tick], entry: Int, now: Int) {
+  require line.size > 0
+  claim singing(line, entry, now + line.size) == singing(line, entry, now)
+}
+
+// Starting a tick later moves the window over the loop by one.
+proof fn window_slides(line: [Tick], a: Int, b: Int, ticks: Int) {
+  require ticks >= 0
+  decreases ticks
+  claim range_list(0, ticks).sum(now => cost_at(line, a + 1, b + 1, now))
+      + cost_at(line, a, b, ticks - 1)
+    == range_list(0, ticks).sum(now => cost_at(line, a, b, now)) + cost_at(line, a, b, -1)
+
+  if ticks > 0 {
+    window_slides(line, a, b, ticks - 1)
+    prove cost_at(line, a + 1, b + 1, ticks - 1) == cost_at(line, a, b, ticks - 2)
+  }
+}
+
+// Delaying both groups equally doesn't change what they hear.
+proof fn delay_is_ignored(line: [Tick], a: Int, b: Int, delay: Int) {
+  require delay >= 0
+  decreases delay
+  claim heard(line, a + delay, b + delay) == heard(line, a, b)
+
+  if delay > 0 and line.size > 0 {
+    delay_is_ignored(line, a, b, delay - 1)
+    window_slides(line, a + delay - 1, b + delay - 1, line.size)
+    repeats(line, a + delay - 1, -1)
+    repeats(line, b + delay - 1, -1)
+  }
+}
+
+proof fn earlier_groups_shift(line: [Tick], gap: Int, group: Int, count: Int) {
+  require gap >= 0, count >= 0
+  decreases count
+  claim range_list(0, count + 1).sum(earlier => heard(line, earlier * gap, (group + 1) * gap))
+    == range_list(0, count).sum(earlier => heard(line, earlier * gap, group * gap))
+      + heard(line, 0, (group + 1) * gap)
+
+  if count > 0 {
+    earlier_groups_shift(line, gap, group, count - 1)
+    delay_is_ignored(line, (count - 1) * gap, group * gap, gap)
+  }
+}
+
+proof fn one_more_group(line: [Tick], gap: Int, group: Int) {
+  require gap >= 0, group >= 0
+  claim heard_with_earlier(line, gap, group + 1)
+    == heard_with_earlier(line, gap, group) + heard(line, 0, (group + 1) * gap)
+
+  earlier_groups_shift(line, gap, group, group)
+}
