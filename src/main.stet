@@ -3,14 +3,21 @@ import cli
 import io
 import system
 import ./notation
+import ./report
+import ./score { Groups, Round, Spacing }
+import ./spacings { Rating }
 import ./tune { Tune }
 
 // Tests whether a tune works as a round.
 data Options {
   tune: cli.FileOrDash,  // the tune's notes, or - for standard input
+  groups: Groups = 3,    // how many groups sing
+  spacing: Spacing?,     // use this many beats between entries, in place of the best spacing
 }
 
-Options is cli.Cli { tune as "TUNE" }
+Options is cli.Cli {
+  tune as "TUNE", groups as "-g --groups N", spacing as "-s --spacing BEATS"
+}
 
 // The ways that a run can fail. Each one holds the message for the user.
 type Failure = bad_tune(Text) | read_failed(Text) | write_failed(Text)
@@ -25,9 +32,25 @@ fn read_tune(path: Path?) -> Tune {
   }
 }
 
+fn choose_round(song: Tune, ratings: [Rating], options: Options) -> Round {
+  too_short =
+    "a tune of {report.duration(song.ticks())} is over before group {options.groups} comes in"
+  best = ratings.first() else fail Failure.bad_tune(too_short)
+  spacing = options.spacing else return best.round
+  if spacing > ratings.size {
+    fail Failure.bad_tune("{too_short}, unless --spacing is at most {ratings.size}")
+  }
+
+  Round { groups: options.groups, spacing }
+}
+
 fn run(options: Options) {
   song = read_tune(options.tune.path())
-  io.with_stdout(add => add("{song.notes.size.with_noun("note", "notes")}\n")) catch e {
+  ratings = spacings.ranked(song, options.groups)
+  round = choose_round(song, ratings, options)
+
+  sections = [report.summary(song), report.ranking(song, ratings, round)]
+  io.with_stdout(add => add(sections.join("\n"))) catch e {
     fail Failure.write_failed("the report is incomplete: {e}")
   }
 }

@@ -13,7 +13,8 @@ fn refusal(exit_code: u8, message: Str) -> CommandResult {
 
 test "the tune comes from a file or from standard input" with scenarios {
   with_tool(() => {
-    expect run_command("tune") == CommandResult { stdout: "8 notes\n" }
+    expect run_command("tune").stdout
+      .starts_with("The tune has 7 notes and lasts 8 beats, 4 to a bar.\n")
     expect run_command("-", input: scale) == run_command("tune")
   })
 }
@@ -24,5 +25,27 @@ test "a tune that can't be read is refused" with scenarios {
     expect run_command("-", input: "") == refusal(1, "the tune has no notes to sing")
     expect run_command("-", input: "C4\nH4")
       == refusal(1, "line 2, at H4: expected a note such as C4, F#4 or Bb3, or r for a rest")
+  })
+}
+
+test "the groups have to fit in the tune" with scenarios {
+  with_tool(() => {
+    expect run_command("tune -g 8").exit_code == 0
+    expect run_command("tune -g 9")
+      == refusal(1, "a tune of 8 beats is over before group 9 comes in")
+    expect run_command("tune -s 3").stdout.contains("Using 3 beats, as you asked.")
+    expect run_command("tune -s 4") == refusal(
+      1,
+      "a tune of 8 beats is over before group 3 comes in, unless --spacing is at most 3",
+    )
+    expect run_command("tune -g 1").exit_code == 2
+    expect run_command("tune -s 0").exit_code == 2
+  })
+}
+
+test "a tune that stops partway through a bar gets a warning" with scenarios {
+  with_tool(() => {
+    expect run_command("-", input: "G3 | C4:4 | E4:2").stdout
+      .contains("1 beat short of a whole bar")
   })
 }

@@ -20,7 +20,7 @@ expect_text() {
 
 echo 'C4 D4 E4 F4 | G4 F4 E4 D4' > tune
 expect_exit 0 "$PROGRAM" tune
-expect_text out '8 notes'
+expect_text out 'Best: a new group every'
 
 expect_exit 2 "$PROGRAM" missing
 expect_text err 'no such file or folder'

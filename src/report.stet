@@ -1,0 +1,81 @@
+// Words the results for a song leader.
+import unicode
+import ./score { Round }
+import ./spacings { Rating }
+import ./tune { Tune, ticks_per_beat }
+
+// A number of ticks as beats, such as 3, 1/2 or 2 1/3.
+fn in_beats(ticks: Int) -> Text {
+  whole = ticks / ticks_per_beat
+  left = ticks % ticks_per_beat
+  if left == 0 { return "{whole}" }
+  common = left.gcd(ticks_per_beat)
+  fraction = "{left / common}/{ticks_per_beat / common}"
+  if whole == 0 { fraction } else { "{whole} {fraction}" }
+}
+
+pub fn duration(ticks: Int) -> Text {
+  "{in_beats(ticks)} {if ticks <= ticks_per_beat { "beat" } else { "beats" }}"
+}
+
+fn spacing_name(song: Tune, round: Round) -> Text {
+  beats = round.spacing.with_noun("beat", "beats")
+  per_bar = song.meter.beats_per_bar
+  if round.spacing % per_bar != 0 { return beats }
+  "{beats} ({(round.spacing / per_bar).with_noun("bar", "bars")})"
+}
+
+pub fn summary(song: Tune) -> Text {
+  notes = song.notes.count(note => note.pitch is not none).with_noun("note", "notes")
+  var text =
+    "The tune has {notes} and lasts {duration(song.ticks())}, {song.meter.beats_per_bar} to a bar"
+  if song.meter.pickup > 0 { text += ", with a pickup of {duration(song.meter.pickup)}" }
+  text += ".\n"
+
+  over = song.ticks() % song.meter.bar_ticks()
+  if over > 0 {
+    missing = duration(song.meter.bar_ticks() - over)
+    text += "It starts again {missing} short of a whole bar. Is a rest missing at the end?\n"
+  }
+
+  text
+}
+
+fn rating_row(song: Tune, rating: Rating) -> List<Text> {
+  blend = rating.blend
+  var row: List<Text> = ["  {spacing_name(song, rating.round)}", "{rating.score}"]
+  if blend.together == 0 { return row + ["-", "the groups never sing together"] }
+  row.push("{100 * blend.in_unison / blend.together}%")
+  if rating.is_thin() { row.push("mostly unison") }
+  row
+}
+
+pub fn ranking(song: Tune, ratings: [Rating], chosen: Round) -> Text {
+  require ratings.size > 0
+
+  heading: List<Text> = ["  Spacing", "Clash score", "Unison"]
+  rows = [heading] + ratings.map(rating => rating_row(song, rating))
+  best = ratings[0]
+  var text = "Entry spacings for {chosen.groups} groups, best first:\n"
+  text += unicode.format_table(rows, [:left, :right, :right])
+  text += "\nBest: a new group every {spacing_name(song, best.round)}.\n"
+
+  if not best.is_whole_bars
+      and ratings.first_where(rating => rating.is_whole_bars and not rating.is_thin())
+        is some(easier) {
+    text += "Whole bars are easier to cue, and the best of those is {spacing_name(song, easier.round)}.\n"
+  }
+
+  if chosen != best.round {
+    text += "Using {spacing_name(song, chosen)}, as you asked.\n"
+  }
+
+  text
+}
+
+test duration {
+  8  => "1/3 beat"
+  24 => "1 beat"
+  36 => "1 1/2 beats"
+  96 => "4 beats"
+}

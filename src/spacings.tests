@@ -1,0 +1,40 @@
+import ./notation
+import ./samples { Sample }
+
+const row_your_boat: [u8] = embed "../tunes/row-your-boat.txt"
+
+fn order(text: Str, groups: Groups) -> List<Int> {
+  ranked(notation.parse(text), groups).map(rating => Int(rating.round.spacing))
+}
+
+test "the last group has to come in before the first has finished" {
+  expect order("C4:6", 3).sorted() == [1, 2]
+  expect order("C4:6.5", 3).sorted() == [1, 2, 3]
+  expect order("C4 E4", 3) == []
+}
+
+test "a known round works best at its traditional spacing of two bars" {
+  expect order(row_your_boat.utf8_lossy(), 4)[0] == 4
+}
+
+test "a spacing that only doubles the tune comes last, though it has no clashes" {
+  last = ranked(notation.parse("C4 D4 E4 F4 | C4 D4 E4 F4"), 2)[6]
+  expect last.round.spacing == 4 and last.score == 0 and last.is_thin()
+}
+
+test "a spacing at which the groups only take turns comes last" {
+  expect order("C4:2 r:3 D4 r:6", 2)[..4].sorted() == [4, 5, 7, 8]
+}
+
+test "among equal scores, whole bars win, and then the narrower spacing" {
+  expect order("beats: 2\nC4 E4 | G4 C4 | E4 G4", 2) == [2, 4, 1, 5, 3]
+}
+
+test "no spacing with real harmony beats the best one" (sample: Sample) {
+  ratings = ranked(sample.tune(), sample.groups)
+  best = ratings.first() else return
+  for rating in ratings {
+    spacing = samples.SampleSpacing.of(rating.round.spacing) else continue
+    expect rating.is_thin() or best.score <= Sample { ..sample, spacing }.model_score()
+  }
+}
