@@ -2,6 +2,7 @@
 import cli
 import io
 import system
+import ./clashes
 import ./notation
 import ./report
 import ./score { Groups, Round, Spacing }
@@ -49,7 +50,11 @@ fn run(options: Options) {
   ratings = spacings.ranked(song, options.groups)
   round = choose_round(song, ratings, options)
 
-  sections = [report.summary(song), report.ranking(song, ratings, round)]
+  sections = [
+    report.summary(song),
+    report.ranking(song, ratings, round),
+    report.clash_list(song, round, clashes.find(song, round)),
+  ]
   io.with_stdout(add => add(sections.join("\n"))) catch e {
     fail Failure.write_failed("the report is incomplete: {e}")
   }

@@ -1,8 +1,9 @@
 // Words the results for a song leader.
 import unicode
+import ./clashes { Clash, Place }
 import ./score { Round }
 import ./spacings { Rating }
-import ./tune { Tune, ticks_per_beat }
+import ./tune { Meter, Tune, ticks_per_beat }
 
 // A number of ticks as beats, such as 3, 1/2 or 2 1/3.
 fn in_beats(ticks: Int) -> Text {
@@ -71,6 +72,63 @@ pub fn ranking(song: Tune, ratings: [Rating], chosen: Round) -> Text {
   }
 
   text
+}
+
+// Bars are numbered from the first full one, as in printed music.
+fn position(meter: Meter, tick: Int) -> Text {
+  beat = in_beats(meter.ticks_into_bar(tick) + ticks_per_beat)
+  if tick < meter.pickup { return "pickup beat {beat}" }
+  "bar {(tick - meter.pickup) / meter.bar_ticks() + 1} beat {beat}"
+}
+
+fn note_at(song: Tune, place: Place) -> Text {
+  "{song.notes[place.note].name()}, {position(song.meter, place.tick)}"
+}
+
+fn group_pairs(groups: Int, apart: Int) -> Text {
+  pairs = groups - apart
+  if pairs > 3 { return "1+{1 + apart} to {pairs}+{groups}" }
+  List.filled_by(pairs, index => "{index + 1}+{index + 1 + apart}").join(" ")
+}
+
+fn clash_row(song: Tune, round: Round, clash: Clash) -> List<Text> {
+  var row: List<Text> = [
+    "  {clash.points}",
+    group_pairs(round.groups, clash.apart),
+    note_at(song, clash.ahead),
+    note_at(song, clash.behind),
+    "{clash.interval.title} for {duration(clash.ticks)}",
+  ]
+  if clash.is_at_wrap() { row.push("(wrap)") }
+  row
+}
+
+pub fn clash_list(song: Tune, round: Round, found: [Clash]) -> Text {
+  if found.is_empty() { return "No clashes remain. It makes a round!\n" }
+
+  heading: List<Text> = ["  Score", "Groups", "Group ahead", "Group behind", "Clash"]
+  rows = [heading] + found.map(clash => clash_row(song, round, clash))
+  count = found.size.with_noun("clash remains", "clashes remain")
+  var text = "{count}, for a score of {found.sum(clash => clash.points)}:\n"
+  text += unicode.format_table(rows, [:right])
+  if found.any(clash => clash.is_at_wrap()) {
+    text += "(wrap): the group ahead has started the tune again.\n"
+  }
+
+  text
+}
+
+test position {
+  Meter {}, 0                                => "bar 1 beat 1"
+  Meter {}, 132                              => "bar 2 beat 2 1/2"
+  Meter { beats_per_bar: 3, pickup: 24 }, 0  => "pickup beat 3"
+  Meter { beats_per_bar: 3, pickup: 24 }, 24 => "bar 1 beat 1"
+}
+
+test group_pairs {
+  2, 1 => "1+2"
+  4, 2 => "1+3 2+4"
+  8, 1 => "1+2 to 7+8"
 }
 
 test duration {

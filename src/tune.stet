@@ -33,10 +33,14 @@ pub fn Pitch.key(self) -> u8 {
   u8(12 * (@octave + 1) + Int(@letter.semitones) + Int(@accidental.semitones))
 }
 
+pub fn Pitch.name(self) -> Text { "{@letter.name.upper_ascii()}{@accidental.sign}{@octave}" }
+
 // A note with no pitch is a rest.
 pub data Note { pitch: Pitch?, ticks: Length, is_locked: Bool = false }
 
 pub fn Note.key(self) -> u8? { @pitch.map(pitch => pitch.key()) }
+
+pub fn Note.name(self) -> Text { @pitch.map(pitch => pitch.name()) else "r" }
 
 // `pickup` is the number of ticks before the first full bar.
 pub data Meter { beats_per_bar: BeatsPerBar = 4, pickup: Size = 0 }

@@ -54,3 +54,33 @@ proof fn one_more_group(line: [Tick], gap: Int, group: Int) {
 
   earlier_groups_shift(line, gap, group, group)
 }
+
+// The score of the pairs that are fewer than `limit` groups apart.
+pub spec fn by_distance(line: [Tick], gap: Int, groups: Int, limit: Int) -> Int {
+  if limit <= 1 { return 0 }
+  apart = limit - 1
+  by_distance(line, gap, groups, apart) + (groups - apart) * heard(line, 0, apart * gap)
+}
+
+proof fn one_more_pair_at_each_distance(line: [Tick], gap: Int, groups: Int, limit: Int) {
+  require gap >= 0, limit >= 1
+  decreases limit
+  claim by_distance(line, gap, groups + 1, limit)
+    == by_distance(line, gap, groups, limit) + heard_with_earlier(line, gap, limit - 1)
+
+  if limit > 1 {
+    one_more_pair_at_each_distance(line, gap, groups, limit - 1)
+    one_more_group(line, gap, limit - 2)
+  }
+}
+
+pub proof fn distances_cover_every_pair(line: [Tick], gap: Int, groups: Int) {
+  require gap >= 0, groups >= 0
+  decreases groups
+  claim by_distance(line, gap, groups, groups) == every_pair(line, gap, groups)
+
+  if groups > 0 {
+    distances_cover_every_pair(line, gap, groups - 1)
+    one_more_pair_at_each_distance(line, gap, groups - 1, groups)
+  }
+}
