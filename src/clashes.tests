@@ -29,7 +29,7 @@ test "two long notes that meet twice in a turn make two clashes" {
 }
 
 test "each clash names two notes that really sound together" (sample: Sample) {
-  notes = sample.notes()
+  notes = sample.notes
   start = List.filled_by(notes.size + 1, index => notes[..index].sum(note => note.span.ticks))
   found = find(sample.tune(), sample.round())
   expect found.sum(clash => clash.points) == sample.model_score()

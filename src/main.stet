@@ -4,6 +4,7 @@ import io
 import system
 import ./clashes
 import ./notation
+import ./repairs
 import ./report
 import ./score { Groups, Round, Spacing }
 import ./spacings { Rating }
@@ -14,10 +15,14 @@ data Options {
   tune: cli.FileOrDash,  // the tune's notes, or - for standard input
   groups: Groups = 3,    // how many groups sing
   spacing: Spacing?,     // use this many beats between entries, in place of the best spacing
+  changes: Size = 3,     // change at most this many notes
 }
 
 Options is cli.Cli {
-  tune as "TUNE", groups as "-g --groups N", spacing as "-s --spacing BEATS"
+  tune as "TUNE",
+  groups as "-g --groups N",
+  spacing as "-s --spacing BEATS",
+  changes as "-c --changes N"
 }
 
 // The ways that a run can fail. Each one holds the message for the user.
@@ -49,11 +54,14 @@ fn run(options: Options) {
   song = read_tune(options.tune.path())
   ratings = spacings.ranked(song, options.groups)
   round = choose_round(song, ratings, options)
+  made = repairs.suggest(song, round, options.changes)
+  repaired = repairs.applied(song, made)
 
   sections = [
     report.summary(song),
     report.ranking(song, ratings, round),
-    report.clash_list(song, round, clashes.find(song, round)),
+    report.changes(song, round, made),
+    report.clash_list(repaired, round, clashes.find(repaired, round)),
   ]
   io.with_stdout(add => add(sections.join("\n"))) catch e {
     fail Failure.write_failed("the report is incomplete: {e}")

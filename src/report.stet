@@ -1,6 +1,7 @@
 // Words the results for a song leader.
 import unicode
 import ./clashes { Clash, Place }
+import ./repairs { Repair }
 import ./score { Round }
 import ./spacings { Rating }
 import ./tune { Meter, Tune, ticks_per_beat }
@@ -79,6 +80,24 @@ fn position(meter: Meter, tick: Int) -> Text {
   beat = in_beats(meter.ticks_into_bar(tick) + ticks_per_beat)
   if tick < meter.pickup { return "pickup beat {beat}" }
   "bar {(tick - meter.pickup) / meter.bar_ticks() + 1} beat {beat}"
+}
+
+pub fn changes(song: Tune, round: Round, made: [Repair]) -> Text {
+  var before = score.of(song, round)
+  if made.is_empty() { return "No notes were changed.\n" }
+
+  var rows: List<List<Text>> = [["  Where", "Change", "Clash score"]]
+  for repair in made {
+    start = song.notes[..repair.note].sum(note => note.ticks)
+    rows.push([
+      "  {position(song.meter, start)}",
+      "{song.notes[repair.note].name()} to {repair.tune.notes[repair.note].name()}",
+      "{before} to {repair.score}",
+    ])
+    before = repair.score
+  }
+
+  "Suggested changes, for every group to sing:\n{unicode.format_table(rows, [])}"
 }
 
 fn note_at(song: Tune, place: Place) -> Text {

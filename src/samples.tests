@@ -23,28 +23,41 @@ pub table Span | beats: Str | ticks: Int {
 }
 
 pub data SampleNote { sound: Sound, span: Span, is_locked: Bool }
-pub type SampleNotes = List<SampleNote> where it.size <= 10
+
+pub type SampleNotes = List<SampleNote>
+  where it.size <= 11 and it.any(note => note.sound is not :rest)
+
 pub type SampleGroups = Int where 2 <= it <= 4
 pub type SampleSpacing = Int where 1 <= it <= 5
 
 pub data Sample {
-  after_first: SampleNotes,
+  notes: SampleNotes,
+  has_pickup: Bool,
   is_waltz: Bool,
   groups: SampleGroups,
   spacing: SampleSpacing,
 }
 
-// Every sample opens with a one-beat pickup, so that it has something to sing.
-pub fn Sample.notes(self) -> List<SampleNote> {
-  [SampleNote { sound: :g, span: :one, is_locked: false }] + @after_first
+pub fn Sample.text(self) -> Text {
+  var text = "beats: {if @is_waltz { 3 } else { 4 }}\n"
+  for index, note in @notes {
+    text += "{note.sound.name_in_tune}:{note.span.beats}{if note.is_locked { "!" } else { "" }} "
+    if index == 0 and @has_one_beat_pickup() { text += "| " }
+  }
+
+  text
 }
 
-pub fn Sample.text(self) -> Text {
-  words = @after_first.map(note => {
-    "{note.sound.name_in_tune}:{note.span.beats}{if note.is_locked { "!" } else { "" }}"
+fn Sample.has_one_beat_pickup(self) -> Bool { @has_pickup and @notes[0].span is :one }
+
+pub fn Sample.with_sound(self, at: Size, sound: Sound) -> Sample {
+  notes = List.filled_by(@notes.size, i => if i == at {
+    SampleNote { ..@notes[i], sound }
+  } else {
+    @notes[i]
   })
 
-  "beats: {if @is_waltz { 3 } else { 4 }}\nG4 | {words.join(" ")}"
+  Sample { ..self, notes }
 }
 
 pub fn Sample.tune(self) -> Tune { notation.parse(@text()) }
@@ -52,9 +65,10 @@ pub fn Sample.round(self) -> Round { Round { groups: @groups, spacing: @spacing 
 
 // Has every group sing the tune over and over, and listens to one turn once they've all come in.
 pub fn Sample.model_score(self) -> Int {
-  beat_weights: List<Int> = if @is_waltz { [2, 4, 2] } else { [2, 4, 2, 3] }
+  var beat_weights: List<Int> = if @is_waltz { [4, 2, 2] } else { [4, 2, 3, 2] }
+  if @has_one_beat_pickup() { beat_weights = [2] + beat_weights[..beat_weights.size - 1] }
   var once = List<(Int?, Int)>()
-  for note in @notes() {
+  for note in @notes {
     for _ in 0..note.span.ticks {
       weight = if once.size % 24 < 12 {
         beat_weights[once.size / 24 % beat_weights.size]

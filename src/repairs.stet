@@ -1,0 +1,147 @@
+// Finds a few changes of pitch that lower the clash score.
+//
+// A change is made to the tune itself, and the whole round is scored again. So every group sings
+// it, and a note that mends one clash is charged for any that it starts elsewhere.
+import ./score { Round }
+import ./tune { Pitch, Tune }
+
+const max_move = 4  // In semitones, which is a major third.
+
+// `note` is the index of the note that changed. `tune` and `score` are as they stand after this
+// repair and all the earlier ones.
+pub data Repair { note: Size, tune: Tune, score: Int }
+
+// Rests stay rests, notes stay notes, and all of them keep their lengths and places in the bar.
+pub spec fn has_same_rhythm(before: Tune, after: Tune) -> Bool {
+  after.meter == before.meter
+    and after.tempo == before.tempo
+    and after.notes.size == before.notes.size
+    and every i, note in before.notes {
+      after.notes[i].ticks == note.ticks and (after.notes[i].pitch is none) == (note.pitch is none)
+    }
+}
+
+pub spec fn keeps_locked_notes(before: Tune, after: Tune) -> Bool {
+  after.notes.size == before.notes.size and every i, note in before.notes {
+    if note.is_locked { after.notes[i] == note }
+  }
+}
+
+pub spec fn changes_only(before: Tune, after: Tune, at: Int) -> Bool {
+  after.notes.size == before.notes.size
+    and every i, note in before.notes { (after.notes[i] == note) == (i != at) }
+}
+
+// The pitches that a repair may choose from. Keeping to the tune's own keeps it in its key, and in
+// the singers' range.
+pub fn palette(song: Tune) -> List<Pitch> {
+  var pitches = List<Pitch>()
+  for note in song.notes {
+    if note.pitch is some(pitch) { pitches.push_unique(pitch) }
+  }
+
+  pitches
+}
+
+fn distance(a: Pitch, b: Pitch) -> Int { (Int(a.key()) - Int(b.key())).abs() }
+
+// How many semitones a note would move to reach this pitch, or none if that isn't allowed. A note
+// that has been repaired is left alone, so that it can't creep away from the original.
+pub fn allowed_move(original: Tune, current: Tune, at: Size, pitch: Pitch) -> Int? {
+  note = try original.notes.get(at)
+  if note.is_locked or current.notes.get(at) != note { return none }
+  semitones = distance(try note.pitch, pitch)
+  if 0 < semitones <= max_move { semitones } else { none }
+}
+
+pub fn with_pitch(take song: Tune, at: Size, pitch: Pitch) -> Tune {
+  require at < song.notes.size
+
+  song.notes[at].pitch = pitch
+  song
+}
+
+// The single change that lowers the score most. The smallest move wins a tie, and then the earliest
+// note.
+fn best_repair(original: Tune, current: Tune, round: Round) -> Repair? {
+  require current.notes.size == original.notes.size
+  claim if result is some(repair) { is_step(original, current, repair, round) }
+
+  pitches = palette(original)
+  var best: Repair? = none
+  var to_beat = score.of(current, round), best_move = 0
+  for at in 0..current.notes.size {
+    invariant to_beat <= score.of(current, round)
+    invariant if best is some(repair) {
+      is_step(original, current, repair, round) and repair.score == to_beat
+    } else {
+      best_move == 0
+    }
+
+    for pitch in pitches {
+      invariant to_beat <= score.of(current, round)
+      invariant if best is some(repair) {
+        is_step(original, current, repair, round) and repair.score == to_beat
+      } else {
+        best_move == 0
+      }
+
+      move = allowed_move(original, current, at, pitch) else continue
+      changed = with_pitch(current, at, pitch)
+      new_score = score.of(changed, round)
+      if new_score < to_beat or (new_score == to_beat and move < best_move) {
+        best = Repair { note: at, tune: changed, score: new_score }
+        to_beat = new_score
+        best_move = move
+      }
+    }
+  }
+
+  best
+}
+
+spec fn is_step(original: Tune, current: Tune, repair: Repair, round: Round) -> Bool {
+  has_same_rhythm(current, repair.tune)
+    and changes_only(current, repair.tune, repair.note)
+    and repair.note < original.notes.size
+    and not original.notes[repair.note].is_locked
+    and repair.score == score.of(repair.tune, round)
+    and repair.score < score.of(current, round)
+}
+
+// The tune after these repairs.
+pub fn applied(song: Tune, repairs: [Repair]) -> Tune {
+  if repairs.is_empty() { song } else { repairs[repairs.size - 1].tune }
+}
+
+// Makes the best change that it can, again and again, until none helps or there are enough.
+pub fn suggest(song: Tune, round: Round, max_changes: Size) -> List<Repair> {
+  claim result.size <= max_changes
+  claim every repair in result { has_same_rhythm(song, repair.tune) }
+  claim every repair in result { keeps_locked_notes(song, repair.tune) }
+
+  // Each repair changes one note, reports its true score, and lowers the score.
+  claim every i, repair in result {
+    before = if i == 0 { song } else { result[i - 1].tune }
+    changes_only(before, repair.tune, repair.note)
+      and repair.score == score.of(repair.tune, round)
+      and repair.score < score.of(before, round)
+  }
+
+  var repairs = List<Repair>()
+  while repairs.size < max_changes {
+    invariant repairs.size <= max_changes
+    invariant every repair in repairs {
+      has_same_rhythm(song, repair.tune) and keeps_locked_notes(song, repair.tune)
+    }
+
+    invariant every i, repair in repairs {
+      is_step(song, if i == 0 { song } else { repairs[i - 1].tune }, repair, round)
+    }
+
+    repair = best_repair(song, applied(song, repairs), round) else break
+    repairs.push(repair)
+  }
+
+  repairs
+}
