@@ -61,11 +61,45 @@ pub fn with_pitch(take song: Tune, at: Size, pitch: Pitch) -> Tune {
   song
 }
 
+// The score after giving a note this pitch is at least `floor`, or else that change isn't allowed.
+pub spec fn is_no_better(
+  original: Tune,
+  current: Tune,
+  round: Round,
+  at: Size,
+  pitch: Pitch,
+  floor: Int,
+) -> Bool {
+  at >= current.notes.size
+    or allowed_move(original, current, at, pitch) is none
+    or score.of(with_pitch(current, at, pitch), round) >= floor
+}
+
+// No allowed change to any of the first `count` notes scores below `floor`.
+pub spec fn none_below(
+  original: Tune,
+  current: Tune,
+  round: Round,
+  count: Size,
+  floor: Int,
+) -> Bool {
+  every at in 0..count {
+    every pitch in palette(original) { is_no_better(original, current, round, at, pitch, floor) }
+  }
+}
+
 // The single change that lowers the score most. The smallest move wins a tie, and then the earliest
 // note.
 fn best_repair(original: Tune, current: Tune, round: Round) -> Repair? {
   require current.notes.size == original.notes.size
   claim if result is some(repair) { is_step(original, current, repair, round) }
+  claim none_below(
+    original,
+    current,
+    round,
+    current.notes.size,
+    result?.score else score.of(current, round),
+  )
 
   pitches = palette(original)
   var best: Repair? = none
@@ -75,15 +109,22 @@ fn best_repair(original: Tune, current: Tune, round: Round) -> Repair? {
     invariant if best is some(repair) {
       is_step(original, current, repair, round) and repair.score == to_beat
     } else {
-      best_move == 0
+      best_move == 0 and to_beat == score.of(current, round)
     }
 
-    for pitch in pitches {
+    invariant none_below(original, current, round, at, to_beat)
+
+    for tried, pitch in pitches {
       invariant to_beat <= score.of(current, round)
       invariant if best is some(repair) {
         is_step(original, current, repair, round) and repair.score == to_beat
       } else {
-        best_move == 0
+        best_move == 0 and to_beat == score.of(current, round)
+      }
+
+      invariant none_below(original, current, round, at, to_beat)
+      invariant every earlier in pitches[..tried] {
+        is_no_better(original, current, round, at, earlier, to_beat)
       }
 
       move = allowed_move(original, current, at, pitch) else continue
@@ -126,6 +167,12 @@ pub fn suggest(song: Tune, round: Round, max_changes: Size) -> List<Repair> {
     changes_only(before, repair.tune, repair.note)
       and repair.score == score.of(repair.tune, round)
       and repair.score < score.of(before, round)
+  }
+
+  // It only stops short when no allowed change would help.
+  claim if result.size < max_changes {
+    last = applied(song, result)
+    none_below(song, last, round, song.notes.size, score.of(last, round))
   }
 
   var repairs = List<Repair>()
