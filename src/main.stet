@@ -60,7 +60,7 @@ fn run(options: Options) {
   sections = [
     report.summary(song),
     report.ranking(song, ratings, round),
-    report.changes(song, round, made),
+    report.changes(song, round, made, options.changes),
     report.clash_list(repaired, round, clashes.find(repaired, round)),
   ]
   io.with_stdout(add => add(sections.join("\n"))) catch e {

@@ -1,6 +1,7 @@
 // These tests run the real main on a simulated machine.
 import server/scenarios { CommandResult, run_command }
 
+const whole_report: [u8] = embed "../test/whole_report.txt"
 const scale = "tempo: 1000\nC4! D4 E4 F4 | G4 F4 E4:3/2 r:0.5  # up and down\n"
 
 fn with_tool(scene: fn()) {
@@ -47,5 +48,21 @@ test "a tune that stops partway through a bar gets a warning" with scenarios {
   with_tool(() => {
     expect run_command("-", input: "G3 | C4:4 | E4:2").stdout
       .contains("1 beat short of a whole bar")
+  })
+}
+
+test "the whole report" with scenarios {
+  with_tool(() => {
+    result = run_command("- -g 2 -s 4 -c 1", input: "C4:2! F4:2! | G4:4! | B4:2 E4:2")
+    expect result == CommandResult { stdout: whole_report.utf8_lossy() }
+  })
+}
+
+test "the report says why nothing was changed" with scenarios {
+  with_tool(() => {
+    expect run_command("- -g 2", input: "C4 E4 G4 E4").stdout
+      .contains("No changes are needed.\n\nNo clashes remain. It makes a round!\n")
+    expect run_command("- -g 2 -c 0", input: "C4 D4").stdout.contains("No changes were tried.")
+    expect run_command("- -g 2", input: "C4! D4!").stdout.contains("No small change")
   })
 }

@@ -1,4 +1,4 @@
-// Reads a tune from the text that README.md describes.
+// Reads and writes a tune, in the text that README.md describes.
 import ./tune {
   Accidental, BeatsPerBar, Length, Letter, Meter, Note, Octave, Pitch, Tempo, Tune, ticks_per_beat,
 }
@@ -123,4 +123,33 @@ fn parse_fraction(text: Str) -> (Int, Int)? {
   (whole, fraction) = text.cut('.')
   decimals = fraction else ""
   (try "{whole}{decimals}".parse_digits(10), try 10.checked_pow(decimals.size))
+}
+
+const bars_per_line = 4
+
+// Returns text that `parse` reads as the same tune.
+pub fn write(song: Tune) -> Text {
+  var text = "beats: {song.meter.beats_per_bar}\ntempo: {song.tempo}"
+  var tick = 0, bars = 0, separator = "\n"
+  for note in song.notes {
+    text += "{separator}{note.name()}{length_suffix(note.ticks)}{if note.is_locked { "!" } else { "" }}"
+    separator = " "
+    tick += note.ticks
+    if song.meter.ticks_into_bar(tick) != 0 { continue }
+
+    text += " |"
+    if tick > song.meter.pickup {
+      bars += 1
+      if bars % bars_per_line == 0 { separator = "\n" }
+    }
+  }
+
+  "{text}\n"
+}
+
+fn length_suffix(ticks: Length) -> Text {
+  if ticks == ticks_per_beat { return "" }
+  if ticks % ticks_per_beat == 0 { return ":{ticks / ticks_per_beat}" }
+  common = ticks.gcd(ticks_per_beat)
+  ":{ticks / common}/{ticks_per_beat / common}"
 }

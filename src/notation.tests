@@ -1,3 +1,5 @@
+import ./samples { Sample }
+
 fn keys(text: Str) -> List<u8?> { parse(text).notes.map(note => note.key()) }
 fn lengths(text: Str) -> List<Int> { parse(text).notes.map(note => Int(note.ticks)) }
 
@@ -52,4 +54,18 @@ test "bad settings are refused" {
 
 test "a tune needs something to sing" {
   expect parse(each("", "# nothing", "r r")) fails NoNotes {}
+}
+
+test "a tune is written four bars to a line" {
+  song = parse("beats: 2\ng3! | bb3:1.5 r:.5 C4:4 F#4:2 E4:2 D4")
+  expect write(song) == "beats: 2\ntempo: 100\nG3! | Bb3:3/2 r:1/2 | C4:4 | F#4:2 | E4:2 |\nD4\n"
+}
+
+test "what's written reads back the same" (sample: Sample) {
+  expect parse(write(sample.tune())) == sample.tune()
+}
+
+test "any note reads back the same" (pitch: Pitch, ticks: Length, is_locked: Bool, tempo: Tempo) {
+  song = Tune { notes: [Note { pitch, ticks, is_locked }], tempo }
+  expect parse(write(song)) == song
 }

@@ -1,6 +1,7 @@
 // Words the results for a song leader.
 import unicode
 import ./clashes { Clash, Place }
+import ./notation
 import ./repairs { Repair }
 import ./score { Round }
 import ./spacings { Rating }
@@ -82,9 +83,11 @@ fn position(meter: Meter, tick: Int) -> Text {
   "bar {(tick - meter.pickup) / meter.bar_ticks() + 1} beat {beat}"
 }
 
-pub fn changes(song: Tune, round: Round, made: [Repair]) -> Text {
+pub fn changes(song: Tune, round: Round, made: [Repair], max_changes: Size) -> Text {
   var before = score.of(song, round)
-  if made.is_empty() { return "No notes were changed.\n" }
+  if before == 0 { return "No changes are needed.\n" }
+  if max_changes == 0 { return "No changes were tried.\n" }
+  if made.is_empty() { return "No small change to an unlocked note helps.\n" }
 
   var rows: List<List<Text>> = [["  Where", "Change", "Clash score"]]
   for repair in made {
@@ -97,7 +100,9 @@ pub fn changes(song: Tune, round: Round, made: [Repair]) -> Text {
     before = repair.score
   }
 
-  "Suggested changes, for every group to sing:\n{unicode.format_table(rows, [])}"
+  var text = "Suggested changes, for every group to sing:\n{unicode.format_table(rows, [])}"
+  if made.size == max_changes and before > 0 { text += "More may help: raise --changes to see.\n" }
+  "{text}\nThe tune with those changes:\n{notation.write(repairs.applied(song, made))}"
 }
 
 fn note_at(song: Tune, place: Place) -> Text {
