@@ -1,9 +1,10 @@
-// The command: it reads the arguments and the tune, and prints the report.
+// The command: it reads the arguments and the tune, saves the WAV and prints the report.
 import cli
 import io
 import system
 import ./clashes
 import ./notation
+import ./recording { Recording }
 import ./repairs
 import ./report
 import ./score { Groups, Round, Spacing }
@@ -16,17 +17,19 @@ data Options {
   groups: Groups = 3,    // how many groups sing
   spacing: Spacing?,     // use this many beats between entries, in place of the best spacing
   changes: Size = 3,     // change at most this many notes
+  out: cli.File?,        // where to save the sound (round.wav by default)
 }
 
 Options is cli.Cli {
   tune as "TUNE",
   groups as "-g --groups N",
   spacing as "-s --spacing BEATS",
-  changes as "-c --changes N"
+  changes as "-c --changes N",
+  out as "-o --out WAV"
 }
 
 // The ways that a run can fail. Each one holds the message for the user.
-type Failure = bad_tune(Text) | read_failed(Text) | write_failed(Text)
+type Failure = bad_tune(Text) | out_is_tune | read_failed(Text) | write_failed(Text)
 
 fn read_tune(path: Path?) -> Tune {
   bytes = io.reader_or_stdin(path).read_all() catch e { fail Failure.read_failed("{e}") }
@@ -50,18 +53,39 @@ fn choose_round(song: Tune, ratings: [Rating], options: Options) -> Round {
   Round { groups: options.groups, spacing }
 }
 
+fn check_distinct(tune_path: Path?, out: Path) {
+  source = tune_path else return
+  is_same = io.is_same_file(source, out) catch e { fail Failure.write_failed("{e}") }
+  if is_same { fail Failure.out_is_tune }
+}
+
+// Returns the line that tells the user what was saved.
+fn save_sound(song: Tune, round: Round, out: Path) -> Text {
+  sound = Recording(song, round) catch _ {
+    fail Failure.bad_tune("the round lasts longer than a WAV can, which is about 6.7 hours")
+  }
+
+  io.save_with(out, add => sound.write_wav(add)) catch e { fail Failure.write_failed("{e}") }
+  "Saved {out}: {sound.seconds().with_noun("second", "seconds")}, with group 1 on the left and group {round.groups} on the right.\n"
+}
+
 fn run(options: Options) {
   song = read_tune(options.tune.path())
+  out: Path = if options.out is some(file) { file.path() } else { "round.wav" }
+  check_distinct(options.tune.path(), out)
+
   ratings = spacings.ranked(song, options.groups)
   round = choose_round(song, ratings, options)
   made = repairs.suggest(song, round, options.changes)
   repaired = repairs.applied(song, made)
+  saved = save_sound(repaired, round, out)
 
   sections = [
     report.summary(song),
     report.ranking(song, ratings, round),
     report.changes(song, round, made, options.changes),
     report.clash_list(repaired, round, clashes.find(repaired, round)),
+    saved,
   ]
   io.with_stdout(add => add(sections.join("\n"))) catch e {
     fail Failure.write_failed("the report is incomplete: {e}")
@@ -77,6 +101,7 @@ fn main() -> u8 {
   run(options) catch failure {
     return match failure {
       :bad_tune(message) => report_error(1, message)
+      :out_is_tune => report_error(2, "the sound would overwrite the tune, so choose another --out")
       :read_failed(message) => report_error(2, message)
       :write_failed(message) => report_error(3, message)
     }

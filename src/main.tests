@@ -1,5 +1,7 @@
 // These tests run the real main on a simulated machine.
-import server/scenarios { CommandResult, run_command }
+import server/scenarios {
+  CommandResult, check_all_or_nothing, read_file, read_file_bytes, run_command,
+}
 
 const whole_report: [u8] = embed "../test/whole_report.txt"
 const scale = "tempo: 1000\nC4! D4 E4 F4 | G4 F4 E4:3/2 r:0.5  # up and down\n"
@@ -53,7 +55,7 @@ test "a tune that stops partway through a bar gets a warning" with scenarios {
 
 test "the whole report" with scenarios {
   with_tool(() => {
-    result = run_command("- -g 2 -s 4 -c 1", input: "C4:2! F4:2! | G4:4! | B4:2 E4:2")
+    result = run_command("- -g 2 -s 4 -c 1", input: "tempo: 1000\nC4:2! F4:2! | G4:4! | B4:2 E4:2")
     expect result == CommandResult { stdout: whole_report.utf8_lossy() }
   })
 }
@@ -65,4 +67,35 @@ test "the report says why nothing was changed" with scenarios {
     expect run_command("- -g 2 -c 0", input: "C4 D4").stdout.contains("No changes were tried.")
     expect run_command("- -g 2", input: "C4! D4!").stdout.contains("No small change")
   })
+}
+
+test "the sound is of the repaired tune" with scenarios {
+  with_tool(() => {
+    _ = run_command("- -g 2 -s 2", input: "tempo: 1000\nC4 E4! E4 F4")
+    _ = run_command("- -g 2 -s 2 -c 0 -o mended.wav", input: "tempo: 1000\nC4 E4! E4 E4")
+    _ = run_command("- -g 2 -s 2 -c 0 -o written.wav", input: "tempo: 1000\nC4 E4! E4 F4")
+    expect read_file_bytes("round.wav") is some(sound)
+      and read_file_bytes("mended.wav") == sound
+      and read_file_bytes("written.wav") is some(written)
+      and written != sound
+  })
+}
+
+test "the tune is never overwritten" with scenarios {
+  with_tool(() => {
+    expect run_command("tune -o {each("tune", "./tune")}")
+      == refusal(2, "the sound would overwrite the tune, so choose another --out")
+    expect read_file("tune") == scale
+  })
+}
+
+test "a sound that can't be saved is reported" with scenarios {
+  with_tool(() => {
+    expect run_command("tune -o nowhere/a.wav")
+      == refusal(3, `"nowhere/a.wav": no such file or folder`)
+  })
+}
+
+test "a crash never leaves half a WAV" with scenarios {
+  with_tool(() => check_all_or_nothing("- -g 2", input: "tempo: 1000\nC4 E4:1/8"))
 }

@@ -6,11 +6,14 @@ part proofs/score
 
 import ./tune { Meter, Tune, ticks_per_beat }
 
-pub type Groups = Int where 2 <= it <= 1 << 20
+// This is far beyond any camp. It keeps the mixer's sums in range.
+pub const max_groups = 1_000_000
+
+pub type Groups = Int where 2 <= it <= max_groups
 
 // The first group enters at once, and each of the others `spacing` beats after the one before it.
 pub data Round { groups: Groups, spacing: Spacing }
-pub type Spacing = Int where 1 <= it <= 1 << 32
+pub type Spacing = Int where 1 <= it <= 1_000_000_000
 
 // How many ticks after the first group this one enters. Groups are counted from 0.
 pub fn Round.entry(self, group: Int) -> Int { group * @spacing * ticks_per_beat }

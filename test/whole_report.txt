@@ -25,7 +25,7 @@ More may help: raise --changes to see.
 
 The tune with those changes:
 beats: 4
-tempo: 100
+tempo: 1000
 C4:2! F4:2! | G4:4! | G4:2 E4:2 |
 
 2 clashes remain, for a score of 420:
@@ -33,3 +33,5 @@ C4:2! F4:2! | G4:4! | G4:2 E4:2 |
     252  1+2     F4, bar 1 beat 3  E4, bar 3 beat 3  minor second for 2 beats  (wrap)
     168  1+2     G4, bar 2 beat 3  F4, bar 1 beat 3  major second for 2 beats
 (wrap): the group ahead has started the tune again.
+
+Saved round.wav: 2 seconds, with group 1 on the left and group 2 on the right.

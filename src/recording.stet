@@ -1,0 +1,119 @@
+// Mixes the groups into a stereo WAV. There's only one voice, and each group is a delayed copy of
+// it, so no two groups can sing anything different.
+import io
+import ./score { Groups, Round }
+import ./tune { Tune }
+import ./voice { sample_rate }
+
+const times_through = 2  // Twice, so that the wrap is heard.
+const bytes_per_frame = 4
+const header_bytes = 44
+const frames_per_block = 16_384
+
+// A WAV's sizes have 32 bits, which is enough for about 6.7 hours.
+const max_frames = (0xffff_ffff - header_bytes) / bytes_per_frame
+
+pub data TooLong {}
+
+type Frames = Int where 0 <= it <= max_frames
+
+// `gap` is the number of frames between one group's entry and the next.
+pub type Recording { voice: List<i16>, groups: Groups, gap: Frames, frames: Frames }
+
+pub fn Recording.new(song: Tune, round: Round) -> Recording {
+  per_tick = voice.samples_per_tick(song.tempo)
+  ticks = round.entry(round.groups - 1) + times_through * song.ticks()
+  frames = Frames.of(ticks * per_tick) else fail TooLong {}
+  Recording {
+    voice: voice.sing(song),
+    groups: round.groups,
+    gap: round.entry(1) * per_tick,
+    frames,
+  }
+}
+
+pub fn Recording.seconds(self) -> Int { @frames.ceil_div(sample_rate) }
+
+// What one group is singing at a frame. It's silent before its entry and after its last note.
+pub fn Recording.part(self, group: Group, frame: Frames) -> i16 {
+  since_entry = frame - group * @gap
+  if 0 <= since_entry < times_through * @voice.size { @voice[since_entry % @voice.size] } else { 0 }
+}
+
+type Group = Int where 0 <= it < score.max_groups
+
+pub proof fn every_group_sings_the_same(recording: Recording, group: Group, frame: Frames) {
+  claim if frame < group * recording.gap {
+    recording.part(group, frame) == 0
+  } else {
+    recording.part(group, frame) == recording.part(0, frame - group * recording.gap)
+  }
+}
+
+// How loud a group is on the left and on the right. The outer groups are still faintly heard on the
+// far side, which is easier on the ears in headphones.
+fn gains(group: Group, groups: Groups) -> (Int, Int) {
+  require group < groups
+
+  last = groups - 1
+  (last + 6 * (last - group), last + 6 * group)
+}
+
+pub proof fn groups_stand_left_to_right(earlier: Group, later: Group, groups: Groups) {
+  require earlier < later < groups
+  claim gains(earlier, groups).0 > gains(later, groups).0
+  claim gains(earlier, groups).1 < gains(later, groups).1
+}
+
+// Each side is a weighted average of the groups, so it can't clip.
+fn Recording.mix(self, frame: Frames) -> (i16, i16) {
+  claim never panics
+
+  var left = 0, right = 0, left_total = 0, right_total = 0
+  for group in 0..@groups {
+    invariant group <= left_total <= group << 23 and group <= right_total <= group << 23
+    invariant -32768 * left_total <= left <= 32767 * left_total
+    invariant -32768 * right_total <= right <= 32767 * right_total
+
+    sample = Int(@part(group, frame))
+    (left_gain, right_gain) = gains(group, @groups)
+    left += left_gain * sample
+    right += right_gain * sample
+    left_total += left_gain
+    right_total += right_gain
+  }
+
+  (i16(left / left_total), i16(right / right_total))
+}
+
+fn header(frames: Frames) -> List<u8> {
+  data_bytes = u32(frames * bytes_per_frame)
+  var out = List<u8>()
+  out.extend("RIFF")
+  out.put_le32(header_bytes - 8 + data_bytes)
+  out.extend("WAVEfmt ")
+  out.put_le32(16)  // The size of the format's fields.
+  out.put_le16(1)   // Uncompressed.
+  out.put_le16(2)   // Channels.
+  out.put_le32(sample_rate)
+  out.put_le32(sample_rate * bytes_per_frame)
+  out.put_le16(bytes_per_frame)
+  out.put_le16(16)  // Bits in a sample.
+  out.extend("data")
+  out.put_le32(data_bytes)
+  out
+}
+
+pub fn Recording.write_wav(self, add: fn([u8]) fails io.Error) {
+  add(header(@frames))
+  for first in 0..@frames by frames_per_block {
+    var block = List<u8>()
+    for frame in first..min(first + frames_per_block, @frames) {
+      (left, right) = @mix(frame)
+      block.put_le16(u16.wrap(left))
+      block.put_le16(u16.wrap(right))
+    }
+
+    add(block)
+  }
+}
