@@ -85,7 +85,7 @@ fn run(options: Options) {
     report.ranking(song, ratings, round),
     report.changes(song, round, made, options.changes),
     report.clash_list(repaired, round, clashes.find(repaired, round)),
-    saved,
+    report.verdict(spacings.blend(score.timeline(repaired), round)) + saved,
   ]
   io.with_stdout(add => add(sections.join("\n"))) catch e {
     fail Failure.write_failed("the report is incomplete: {e}")

@@ -62,8 +62,9 @@ test "the whole report" with scenarios {
 
 test "the report says why nothing was changed" with scenarios {
   with_tool(() => {
-    expect run_command("- -g 2", input: "C4 E4 G4 E4").stdout
-      .contains("No changes are needed.\n\nNo clashes remain. It makes a round!\n")
+    expect run_command("- -g 2", input: "C4 E4 G4 E4").stdout.contains(
+      "No changes are needed.\n\nNo clashes remain.\n\nIt makes a round, with no clashes at all!\n"
+    )
     expect run_command("- -g 2 -c 0", input: "C4 D4").stdout.contains("No changes were tried.")
     expect run_command("- -g 2", input: "C4! D4!").stdout.contains("No small change")
   })
@@ -98,4 +99,11 @@ test "a sound that can't be saved is reported" with scenarios {
 
 test "a crash never leaves half a WAV" with scenarios {
   with_tool(() => check_all_or_nothing("- -g 2", input: "tempo: 1000\nC4 E4:1/8"))
+}
+
+test "a tune that's repaired into unison isn't called a round" with scenarios {
+  with_tool(() => {
+    expect run_command("- -g 2", input: "C4 D4").stdout
+      .contains("No clashes remain.\n\nIt's hardly a round")
+  })
 }

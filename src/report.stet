@@ -4,8 +4,11 @@ import ./clashes { Clash, Place }
 import ./notation
 import ./repairs { Repair }
 import ./score { Round }
-import ./spacings { Rating }
+import ./spacings { Blend, Rating }
 import ./tune { Meter, Tune, ticks_per_beat }
+
+// Frère Jacques and Row Your Boat both come in under this, as they're usually sung.
+const max_passing_percent = 15
 
 // A number of ticks as beats, such as 3, 1/2 or 2 1/3.
 fn in_beats(ticks: Int) -> Text {
@@ -44,27 +47,33 @@ pub fn summary(song: Tune) -> Text {
   text
 }
 
+// This rounds down, so that only a thin spacing shows 50% in unison.
+fn percent(ticks: Int, blend: Blend) -> Text {
+  whole = 100 * ticks / blend.together
+  if whole == 0 and ticks > 0 { "<1%" } else { "{whole}%" }
+}
+
 fn rating_row(song: Tune, rating: Rating) -> List<Text> {
   blend = rating.blend
   var row: List<Text> = ["  {spacing_name(song, rating.round)}", "{rating.score}"]
-  if blend.together == 0 { return row + ["-", "the groups never sing together"] }
-  row.push("{100 * blend.in_unison / blend.together}%")
-  if rating.is_thin() { row.push("mostly unison") }
+  if blend.together == 0 { return row + ["-", "-", "the groups never sing together"] }
+  row += [percent(blend.clashing, blend), percent(blend.in_unison, blend)]
+  if blend.is_thin() { row.push("mostly unison") }
   row
 }
 
 pub fn ranking(song: Tune, ratings: [Rating], chosen: Round) -> Text {
   require ratings.size > 0
 
-  heading: List<Text> = ["  Spacing", "Clash score", "Unison"]
+  heading: List<Text> = ["  Spacing", "Clash score", "Clashing", "Unison"]
   rows = [heading] + ratings.map(rating => rating_row(song, rating))
   best = ratings[0]
   var text = "Entry spacings for {chosen.groups} groups, best first:\n"
-  text += unicode.format_table(rows, [:left, :right, :right])
+  text += unicode.format_table(rows, [:left, :right, :right, :right])
   text += "\nBest: a new group every {spacing_name(song, best.round)}.\n"
 
   if not best.is_whole_bars
-      and ratings.first_where(rating => rating.is_whole_bars and not rating.is_thin())
+      and ratings.first_where(rating => rating.is_whole_bars and not rating.blend.is_thin())
         is some(easier) {
     text += "Whole bars are easier to cue, and the best of those is {spacing_name(song, easier.round)}.\n"
   }
@@ -128,7 +137,7 @@ fn clash_row(song: Tune, round: Round, clash: Clash) -> List<Text> {
 }
 
 pub fn clash_list(song: Tune, round: Round, found: [Clash]) -> Text {
-  if found.is_empty() { return "No clashes remain. It makes a round!\n" }
+  if found.is_empty() { return "No clashes remain.\n" }
 
   heading: List<Text> = ["  Score", "Groups", "Group ahead", "Group behind", "Clash"]
   rows = [heading] + found.map(clash => clash_row(song, round, clash))
@@ -140,6 +149,29 @@ pub fn clash_list(song: Tune, round: Round, found: [Clash]) -> Text {
   }
 
   text
+}
+
+// Repairs can remove clashes by making unisons, so this looks at the blend again.
+pub fn verdict(blend: Blend) -> Text {
+  if blend.together == 0 { return "It isn't a round: the groups never sing together.\n" }
+  if blend.is_thin() {
+    return "It's hardly a round: the groups are mostly in unison.\n"
+  }
+
+  if blend.clashing == 0 { return "It makes a round, with no clashes at all!\n" }
+
+  share = "{percent(blend.clashing, blend)} of the time"
+  if blend.clashing * 100 <= blend.together * max_passing_percent {
+    "It makes a round: two groups clash {share}, which passes by easily.\n"
+  } else {
+    "It makes a rough round: two groups clash {share}.\n"
+  }
+}
+
+test "the verdict turns at 15%" {
+  expect verdict(Blend { together: 100, clashing: 15 }).starts_with("It makes a round:")
+  expect verdict(Blend { together: 100, clashing: 16 }).starts_with("It makes a rough round:")
+  expect verdict(Blend {}).starts_with("It isn't a round")
 }
 
 test position {

@@ -2,14 +2,14 @@
 import ./score { Groups, Round, Spacing, Tick }
 import ./tune { Tune, ticks_per_beat }
 
-// `together` is how long pairs of groups both sing, in ticks added up over the pairs, and
-// `in_unison` is how much of that is on the same note or its octave.
-pub data Blend { together: Int = 0, in_unison: Int = 0 }
+// `together` is how long pairs of groups both sing, in ticks added up over the pairs. The other
+// fields say how much of that clashes, and how much is on the same note or its octave.
+pub data Blend { together: Int = 0, clashing: Int = 0, in_unison: Int = 0 }
 
 pub data Rating { round: Round, score: Int, blend: Blend, is_whole_bars: Bool }
 
 // Unison never clashes, and nor does taking turns, but neither makes a round.
-pub fn Rating.is_thin(self) -> Bool { @blend.in_unison >= @blend.together - @blend.in_unison }
+pub fn Blend.is_thin(self) -> Bool { @in_unison >= @together - @in_unison }
 
 // The widest spacing that brings the last group in before the first has finished, or 0 if there's
 // none.
@@ -21,7 +21,7 @@ pub fn widest(tune_ticks: Size, groups: Groups) -> Size {
   max(tune_ticks - 1, 0) / ((groups - 1) * ticks_per_beat)
 }
 
-fn blend(line: [Tick], round: Round) -> Blend {
+pub fn blend(line: [Tick], round: Round) -> Blend {
   var found = Blend {}
   for apart in 1..round.groups {
     pairs = round.groups - apart
@@ -29,7 +29,9 @@ fn blend(line: [Tick], round: Round) -> Blend {
       (some(a), some(b)) =
         (leader.key, score.behind(line, tick, round.entry(apart)).key) else continue
       found.together += pairs
-      if score.interval(a, b) is :unison { found.in_unison += pairs }
+      interval = score.interval(a, b)
+      if interval.harshness > 0 { found.clashing += pairs }
+      if interval is :unison { found.in_unison += pairs }
     }
   }
 
@@ -50,10 +52,10 @@ pub fn ranked(song: Tune, groups: Groups) -> List<Rating> {
 
   // Nothing that makes real harmony beats the first, and a thin spacing is only a last resort.
   claim every rating in result {
-    if result[0].is_thin() {
-      rating.is_thin() and result[0].score <= rating.score
+    if result[0].blend.is_thin() {
+      rating.blend.is_thin() and result[0].score <= rating.score
     } else {
-      rating.is_thin() or result[0].score <= rating.score
+      rating.blend.is_thin() or result[0].score <= rating.score
     }
   }
 
@@ -71,7 +73,12 @@ pub fn ranked(song: Tune, groups: Groups) -> List<Rating> {
 
   // The sort is stable, so the narrower spacing wins a complete tie.
   ratings.sort_by(
-    rating => (rating.is_thin(), rating.score, not rating.is_whole_bars, rating.blend.in_unison)
+    rating => (
+      rating.blend.is_thin(),
+      rating.score,
+      not rating.is_whole_bars,
+      rating.blend.in_unison,
+    )
   )
   ratings
 }

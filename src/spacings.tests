@@ -19,7 +19,7 @@ test "a known round works best at its traditional spacing of two bars" {
 
 test "a spacing that only doubles the tune comes last, though it has no clashes" {
   last = ranked(notation.parse("C4 D4 E4 F4 | C4 D4 E4 F4"), 2)[6]
-  expect last.round.spacing == 4 and last.score == 0 and last.is_thin()
+  expect last.round.spacing == 4 and last.score == 0 and last.blend.is_thin()
 }
 
 test "a spacing at which the groups only take turns comes last" {
@@ -35,6 +35,14 @@ test "no spacing with real harmony beats the best one" (sample: Sample) {
   best = ratings.first() else return
   for rating in ratings {
     spacing = samples.SampleSpacing.of(rating.round.spacing) else continue
-    expect rating.is_thin() or best.score <= Sample { ..sample, spacing }.model_score()
+    expect rating.blend.is_thin() or best.score <= Sample { ..sample, spacing }.model_score()
   }
+}
+
+test "the blend adds up every pair of groups, and leaves out rests" {
+  line = score.timeline(notation.parse("C4 C5 D4 r"))
+
+  // Two pairs are a beat apart, and meet on C-C and C-D. One is two apart, and meets on C-D twice.
+  expect blend(line, Round { groups: 3, spacing: 1 })
+    == Blend { together: 6 * 24, clashing: 4 * 24, in_unison: 2 * 24 }
 }
