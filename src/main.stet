@@ -31,8 +31,20 @@ Options is cli.Cli {
 // The ways that a run can fail. Each one holds the message for the user.
 type Failure = bad_tune(Text) | out_is_tune | read_failed(Text) | write_failed(Text)
 
-fn read_tune(path: Path?) -> Tune {
-  bytes = io.reader_or_stdin(path).read_all() catch e { fail Failure.read_failed("{e}") }
+// Fails if `out` is the file that the tune comes from, by any name, or through `< file`.
+fn read_input(path: Path?, out: Path) -> List<u8> {
+  if path is some(named) {
+    if io.is_same_file(named, out) { fail Failure.out_is_tune }
+    return io.reader(named).read_all()
+  }
+
+  file = io.open_stdin() else return io.read_stdin()
+  if io.stat(out) is some(target) and target.is_same_file(file.stat()) { fail Failure.out_is_tune }
+  file.read_all()
+}
+
+fn read_tune(path: Path?, out: Path) -> Tune {
+  bytes = read_input(path, out) catch io.Error(e) { fail Failure.read_failed("{e}") }
   notation.parse(bytes.utf8_lossy()) catch e {
     fail Failure.bad_tune(match e {
       notation.Mistake(at) => "line {at.line}, at {at.word}: {at.problem.advice}"
@@ -53,12 +65,6 @@ fn choose_round(song: Tune, ratings: [Rating], options: Options) -> Round {
   Round { groups: options.groups, spacing }
 }
 
-fn check_distinct(tune_path: Path?, out: Path) {
-  source = tune_path else return
-  is_same = io.is_same_file(source, out) catch e { fail Failure.write_failed("{e}") }
-  if is_same { fail Failure.out_is_tune }
-}
-
 // Returns the line that tells the user what was saved.
 fn save_sound(song: Tune, round: Round, out: Path) -> Text {
   sound = Recording(song, round) catch _ {
@@ -70,9 +76,8 @@ fn save_sound(song: Tune, round: Round, out: Path) -> Text {
 }
 
 fn run(options: Options) {
-  song = read_tune(options.tune.path())
   out: Path = if options.out is some(file) { file.path() } else { "round.wav" }
-  check_distinct(options.tune.path(), out)
+  song = read_tune(options.tune.path(), out)
 
   ratings = spacings.ranked(song, options.groups)
   round = choose_round(song, ratings, options)

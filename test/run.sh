@@ -21,6 +21,21 @@ expect_text() {
 echo 'C4 D4 E4 F4 | G4 F4 E4 D4' > tune
 expect_exit 0 "$PROGRAM" tune
 expect_text out 'Best: a new group every'
+[ "$(head -c 4 round.wav)" = RIFF ]
+
+# The tune's file is safe under another name, and when it comes through standard input.
+cp tune original
+ln -s tune link
+ln tune hard_link
+expect_exit 2 "$PROGRAM" tune -o link
+expect_text err 'would overwrite the tune'
+expect_exit 2 "$PROGRAM" tune -o hard_link
+expect_exit 2 "$PROGRAM" - -o tune < tune
+expect_text err 'would overwrite the tune'
+cmp tune original
+
+expect_exit 0 "$PROGRAM" - -o redirected.wav < tune
+cmp round.wav redirected.wav
 
 expect_exit 2 "$PROGRAM" missing
 expect_text err 'no such file or folder'
