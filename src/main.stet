@@ -29,7 +29,7 @@ Options is cli.Cli {
 }
 
 // The ways that a run can fail. Each one holds the message for the user.
-type Failure = bad_tune(Text) | out_is_tune | read_failed(Text) | write_failed(Text)
+type Failure = bad_tune(Text) | too_long | out_is_tune | read_failed(Text) | write_failed(Text)
 
 // Fails if `out` is the file that the tune comes from, by any name, or through `< file`.
 fn read_input(path: Path?, out: Path) -> List<u8> {
@@ -67,10 +67,7 @@ fn choose_round(song: Tune, ratings: [Rating], options: Options) -> Round {
 
 // Returns the line that tells the user what was saved.
 fn save_sound(song: Tune, round: Round, out: Path) -> Text {
-  sound = Recording(song, round) catch _ {
-    fail Failure.bad_tune("the round lasts longer than a WAV can, which is about 6.7 hours")
-  }
-
+  sound = Recording(song, round) catch _ { fail Failure.too_long }
   io.save_with(out, add => sound.write_wav(add)) catch e { fail Failure.write_failed("{e}") }
   "Saved {out}: {sound.seconds().with_noun("second", "seconds")}, with group 1 on the left and group {round.groups} on the right.\n"
 }
@@ -78,6 +75,9 @@ fn save_sound(song: Tune, round: Round, out: Path) -> Text {
 fn run(options: Options) {
   out: Path = if options.out is some(file) { file.path() } else { "round.wav" }
   song = read_tune(options.tune.path(), out)
+
+  // Ranking a huge tune is slow, so don't start if even the shortest round couldn't be saved.
+  _ = recording.length(song, Round { groups: 2, spacing: 1 }) catch _ { fail Failure.too_long }
 
   ratings = spacings.ranked(song, options.groups)
   round = choose_round(song, ratings, options)
@@ -106,6 +106,7 @@ fn main() -> u8 {
   run(options) catch failure {
     return match failure {
       :bad_tune(message) => report_error(1, message)
+      :too_long => report_error(1, "the round is too long for a WAV, which holds about 6.7 hours")
       :out_is_tune => report_error(2, "the sound would overwrite the tune, so choose another --out")
       :read_failed(message) => report_error(2, message)
       :write_failed(message) => report_error(3, message)

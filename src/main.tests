@@ -107,3 +107,10 @@ test "a tune that's repaired into unison isn't called a round" with scenarios {
       .contains("No clashes remain.\n\nIt's hardly a round")
   })
 }
+
+test "a tune that's too long to save is refused before it's ranked" with scenarios {
+  with_tool(() => {
+    expect run_command("-", input: "C4:1000 D4:1000 ".repeat(1000))
+      == refusal(1, "the round is too long for a WAV, which holds about 6.7 hours")
+  })
+}

@@ -15,19 +15,23 @@ const max_frames = (0xffff_ffff - header_bytes) / bytes_per_frame
 
 pub data TooLong {}
 
-type Frames = Int where 0 <= it <= max_frames
+pub type Frames = Int where 0 <= it <= max_frames
 
 // `gap` is the number of frames between one group's entry and the next.
 pub type Recording { voice: List<i16>, groups: Groups, gap: Frames, frames: Frames }
 
-pub fn Recording.new(song: Tune, round: Round) -> Recording {
-  per_tick = voice.samples_per_tick(song.tempo)
+// From the first group's entry to the last one's final note.
+pub fn length(song: Tune, round: Round) -> Frames {
   ticks = round.entry(round.groups - 1) + times_through * song.ticks()
-  frames = Frames.of(ticks * per_tick) else fail TooLong {}
+  Frames.of(ticks * voice.samples_per_tick(song.tempo)) else fail TooLong {}
+}
+
+pub fn Recording.new(song: Tune, round: Round) -> Recording {
+  frames = length(song, round)
   Recording {
     voice: voice.sing(song),
     groups: round.groups,
-    gap: round.entry(1) * per_tick,
+    gap: round.entry(1) * voice.samples_per_tick(song.tempo),
     frames,
   }
 }
@@ -40,7 +44,7 @@ pub fn Recording.part(self, group: Group, frame: Frames) -> i16 {
   if 0 <= since_entry < times_through * @voice.size { @voice[since_entry % @voice.size] } else { 0 }
 }
 
-type Group = Int where 0 <= it < score.max_groups
+pub type Group = Int where 0 <= it < score.max_groups
 
 pub proof fn every_group_sings_the_same(recording: Recording, group: Group, frame: Frames) {
   claim if frame < group * recording.gap {
