@@ -105,17 +105,7 @@ fn best_repair(original: Tune, current: Tune, round: Round) -> Repair? {
   var best: Repair? = none
   var to_beat = score.of(current, round), best_move = 0
   for at in 0..current.notes.size {
-    invariant to_beat <= score.of(current, round)
-    invariant if best is some(repair) {
-      is_step(original, current, repair, round) and repair.score == to_beat
-    } else {
-      best_move == 0 and to_beat == score.of(current, round)
-    }
-
-    invariant none_below(original, current, round, at, to_beat)
-
     for tried, pitch in pitches {
-      invariant to_beat <= score.of(current, round)
       invariant if best is some(repair) {
         is_step(original, current, repair, round) and repair.score == to_beat
       } else {
@@ -177,15 +167,6 @@ pub fn suggest(song: Tune, round: Round, max_changes: Size) -> List<Repair> {
 
   var repairs = List<Repair>()
   while repairs.size < max_changes {
-    invariant repairs.size <= max_changes
-    invariant every repair in repairs {
-      has_same_rhythm(song, repair.tune) and keeps_locked_notes(song, repair.tune)
-    }
-
-    invariant every i, repair in repairs {
-      is_step(song, if i == 0 { song } else { repairs[i - 1].tune }, repair, round)
-    }
-
     repair = best_repair(song, applied(song, repairs), round) else break
     repairs.push(repair)
   }

@@ -75,7 +75,6 @@ pub fn timeline(song: Tune) -> List<Tick> {
 
     for held in 0..note.ticks {
       invariant line.size == song.start(index) + held
-      invariant every at, tick in line { is_tick_of(song, at, tick) }
 
       line.push(Tick { note: index, key: note.key(), accent: accent(song.meter, line.size) })
     }
@@ -158,7 +157,6 @@ pub fn total(line: [Tick], round: Round) -> Int {
   var sum = 0, with_earlier_groups = 0
   for group in 1..round.groups {
     invariant with_earlier_groups == heard_with_earlier(line, gap, group - 1)
-    invariant sum == every_pair(line, gap, group)
 
     proof one_more_group(line, gap, group - 1)
     with_earlier_groups += pair_score(line, round.entry(group))

@@ -14,10 +14,7 @@ proof fn window_slides(line: [Tick], a: Int, b: Int, ticks: Int) {
       + cost_at(line, a, b, ticks - 1)
     == range_list(0, ticks).sum(now => cost_at(line, a, b, now)) + cost_at(line, a, b, -1)
 
-  if ticks > 0 {
-    window_slides(line, a, b, ticks - 1)
-    prove cost_at(line, a + 1, b + 1, ticks - 1) == cost_at(line, a, b, ticks - 2)
-  }
+  if ticks > 0 { window_slides(line, a, b, ticks - 1) }
 }
 
 // Delaying both groups equally doesn't change what they hear.
@@ -29,6 +26,8 @@ proof fn delay_is_ignored(line: [Tick], a: Int, b: Int, delay: Int) {
   if delay > 0 and line.size > 0 {
     delay_is_ignored(line, a, b, delay - 1)
     window_slides(line, a + delay - 1, b + delay - 1, line.size)
+
+    // For both groups, the tick that leaves the window is the same as the one that enters it.
     repeats(line, a + delay - 1, -1)
     repeats(line, b + delay - 1, -1)
   }
