@@ -14,3 +14,15 @@
 5. Every clash between any two groups is counted and listed, including those where the tune wraps around to its beginning.
 6. No spacing that makes real harmony has a lower score than the one I'm told is best.
 7. My tune's file is never overwritten.
+
+## Other rules that a user would notice
+- A spacing is "mostly unison" if pairs of groups are on the same note, or its octave, for at least half of the time that they both sing. One where they never sing together ranks with those.
+- Among spacings with equal scores, whole bars win, then less unison, and then the narrower one.
+- Each singer feels the beat from their own place in the tune. If two groups' bar lines differ, a clash takes the stronger weight.
+- Bars of 6, 9, 12 and so on have a weight of 3 on every third beat. Other even bars of 4 or more have it halfway.
+- A tune that isn't a whole number of bars starts again at once, with a warning. No rest is added.
+- A note is repaired at most once. Among equal repairs, the smallest move wins, and then the earliest note.
+- A clash is listed once for all the pairs of groups that are equally far apart, at the place where it begins.
+- The verdict is on the repaired tune. It's "a round" if pairs clash for at most 15% of the time that they both sing, and "a rough round" above that, unless it's mostly unison.
+- In the WAV, each group sings the repaired tune twice. The tempo is rounded to a whole number of samples for each 24th of a beat.
+- Octaves run from 0 to 8, a bar has 1 to 64 beats, the tempo is 10 to 1,000, and a note lasts up to 1,000 beats, in whole 24ths. A round that's too long for a WAV, about 6.7 hours, is refused.
