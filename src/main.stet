@@ -28,7 +28,7 @@ Options is cli.Cli {
   out as "-o --out WAV"
 }
 
-// The ways that a run can fail. Each one holds the message for the user.
+// The ways that a run can fail. A Text is the message for the user.
 type Failure = bad_tune(Text) | too_long | out_is_tune | read_failed(Text) | write_failed(Text)
 
 // Fails if `out` is the file that the tune comes from, by any name, or through `< file`.
