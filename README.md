@@ -12,7 +12,7 @@ Does your tune work as a round? Give this command its notes and the number of gr
 | `-g`, `--groups N` | How many groups sing. The default is 3. |
 | `-s`, `--spacing BEATS` | Repair and record this spacing, in place of the best one. |
 | `-c`, `--changes N` | Change at most this many notes. The default is 3, and 0 keeps the tune as written. |
-| `-o`, `--out WAV` | Where to save the sound. The default is round.wav. An old file is replaced, unless it's the tune. |
+| `-o`, `--out WAV` | Where to save the sound. The default is round.wav. An old file is replaced, unless it's the tune. If the tune comes from standard input or a pipe, only a WAV or an empty file is replaced. |
 
 It exits with 1 for a tune that it can't use, 2 for a wrong option or a file that it can't read, and 3 if it can't write.
 

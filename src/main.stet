@@ -29,7 +29,13 @@ Options is cli.Cli {
 }
 
 // The ways that a run can fail. A Text is the message for the user.
-type Failure = bad_tune(Text) | too_long | out_is_tune | read_failed(Text) | write_failed(Text)
+type Failure =
+  | bad_tune(Text)
+  | too_long
+  | out_is_tune
+  | out_may_be_tune
+  | read_failed(Text)
+  | write_failed(Text)
 
 // Fails if `out` is the file that the tune comes from, by any name, or through `< file`.
 fn read_input(path: Path?, out: Path) -> List<u8> {
@@ -65,9 +71,31 @@ fn choose_round(song: Tune, ratings: [Rating], options: Options) -> Round {
   Round { groups: options.groups, spacing }
 }
 
-// Returns the line that tells the user what was saved.
-fn save_sound(song: Tune, round: Round, out: Path) -> Text {
+// Whether the file is missing, empty, a WAV, or a device such as /dev/null.
+fn holds_no_tune(path: Path) -> Bool {
+  found = io.stat(path) else return true
+  if found.kind is not :file or found.size == 0 { return true }
+  start = io.open(path).read_exact(0, 12) else return false
+  start.starts_with("RIFF") and start.ends_with("WAVE")
+}
+
+// A pipe doesn't say which file its tune came from, and may have edited it on the way. So unless
+// the tune is a plain file with a name, any file that could hold a tune is left alone.
+fn may_replace(out: Path, source: Path?) -> Bool {
+  if source is some(named) and io.stat(named) is some(found) and found.kind is :file {
+    return not io.is_same_file(named, out)
+  }
+
+  holds_no_tune(out)
+}
+
+// Returns the line that tells the user what was saved. `source` is where the tune came from.
+fn save_sound(song: Tune, round: Round, out: Path, source: Path?) -> Text {
   sound = Recording(song, round) catch _ { fail Failure.too_long }
+
+  // This is asked last of all, since whatever fills the pipe may have been writing that file too.
+  is_safe = may_replace(out, source) catch e { fail Failure.write_failed("{e}") }
+  if not is_safe { fail Failure.out_may_be_tune }
   io.save_with(out, add => sound.write_wav(add)) catch e { fail Failure.write_failed("{e}") }
   "Saved {out}: {sound.seconds().with_noun("second", "seconds")}, with group 1 on the left and group {round.groups} on the right.\n"
 }
@@ -83,7 +111,7 @@ fn run(options: Options) {
   round = choose_round(song, ratings, options)
   made = repairs.suggest(song, round, options.changes)
   repaired = repairs.applied(song, made)
-  saved = save_sound(repaired, round, out)
+  saved = save_sound(repaired, round, out, options.tune.path())
 
   sections = [
     report.summary(song),
@@ -108,6 +136,8 @@ fn main() -> u8 {
       :bad_tune(message) => report_error(1, message)
       :too_long => report_error(1, "the round is too long for a WAV, which holds about 6.7 hours")
       :out_is_tune => report_error(2, "the sound would overwrite the tune, so choose another --out")
+      :out_may_be_tune =>
+        report_error(2, "--out isn't a WAV and may be the tune, so choose another")
       :read_failed(message) => report_error(2, message)
       :write_failed(message) => report_error(3, message)
     }

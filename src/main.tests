@@ -1,6 +1,6 @@
 // These tests run the real main on a simulated machine.
 import server/scenarios {
-  CommandResult, check_all_or_nothing, read_file, read_file_bytes, run_command,
+  CommandResult, check_all_or_nothing, read_file, read_file_bytes, run_command, write_file,
 }
 
 const whole_report: [u8] = embed "../test/whole_report.txt"
@@ -87,6 +87,37 @@ test "the tune is never overwritten" with scenarios {
     expect run_command("tune -o {each("tune", "./tune")}")
       == refusal(2, "the sound would overwrite the tune, so choose another --out")
     expect read_file("tune") == scale
+  })
+}
+
+test "a piped tune is never overwritten, even if it was edited on the way" with scenarios {
+  with_tool(() => {
+    expect run_command("- -o tune", input: each(scale, "C4 E4 G4 E4"))
+      == refusal(2, "--out isn't a WAV and may be the tune, so choose another")
+    expect read_file("tune") == scale
+  })
+}
+
+test "a piped tune's sound replaces a WAV or an empty file, and nothing else" with scenarios {
+  with_tool(() => {
+    (contents, is_replaced) = each(
+      ("", true),
+      ("RIFFsizeWAVE and the rest", true),
+      ("C4 E4", false),
+      ("RIFFsizeAVI and the rest", false),
+      ("# A big WAVE\nC4 E4", false),
+    )
+    write_file("round.wav", contents)
+    expect run_command("-", input: scale).exit_code == if is_replaced { 0 } else { 2 }
+    expect (read_file("round.wav") == contents) == not is_replaced
+  })
+}
+
+test "a named tune's sound replaces any other file" with scenarios {
+  with_tool(() => {
+    write_file("round.wav", "not a WAV")
+    expect run_command("tune").exit_code == 0
+    expect read_file_bytes("round.wav") is some(sound) and sound.starts_with("RIFF")
   })
 }
 

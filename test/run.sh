@@ -34,8 +34,25 @@ expect_exit 2 "$PROGRAM" - -o tune < tune
 expect_text err 'would overwrite the tune'
 cmp tune original
 
+# A pipe doesn't say where its tune came from, whether it's standard input or has a name.
+cat tune | expect_exit 2 "$PROGRAM" - -o tune
+expect_text err 'may be the tune'
+cat tune | expect_exit 2 "$PROGRAM" - -o link
+mkfifo pipe
+timeout 60 sh -c 'cat tune > pipe' &
+expect_exit 2 "$PROGRAM" pipe -o tune
+wait
+expect_text err 'may be the tune'
+cmp tune original
+
+# Here the tune's file only appears after the program has started.
+{ sleep 1; tee late < tune; } | expect_exit 2 "$PROGRAM" - -o late
+cmp late original
+
 expect_exit 0 "$PROGRAM" - -o redirected.wav < tune
 cmp round.wav redirected.wav
+cat tune | expect_exit 0 "$PROGRAM" - -o redirected.wav
+cat tune | expect_exit 0 "$PROGRAM" - -o /dev/null
 
 expect_exit 2 "$PROGRAM" missing
 expect_text err 'no such file or folder'
