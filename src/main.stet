@@ -11,6 +11,13 @@ import ./score { Groups, Round, Spacing }
 import ./spacings { Rating }
 import ./tune { Tune }
 
+// The WAV is the only file that's written, and only where it can't replace the tune that was read.
+claim never uses files except [files.read, io.save_with]
+
+claim before io.save_with(out, _, _) {
+  last may_replace(out, source) returned true and read_input(source, _) returned _
+}
+
 // Tests whether a tune works as a round.
 data Options {
   tune: cli.FileOrDash,  // the tune's notes, or - for standard input
@@ -82,6 +89,14 @@ fn holds_no_tune(path: Path) -> Bool {
 // A pipe doesn't say which file its tune came from, and may have edited it on the way. So unless
 // the tune is a plain file with a name, any file that could hold a tune is left alone.
 fn may_replace(out: Path, source: Path?) -> Bool {
+  claim if succeeds and result and not (holds_no_tune(out) returned true) {
+    source is some(named)
+      and io.is_same_file(named, out) returned false
+      and any io.stat(path) returned stat {
+        path == named and stat is some(found) and found.kind is :file
+      }
+  }
+
   if source is some(named) and io.stat(named) is some(found) and found.kind is :file {
     return not io.is_same_file(named, out)
   }
