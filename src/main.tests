@@ -53,6 +53,15 @@ test "a tune that stops partway through a bar gets a warning" with scenarios {
   })
 }
 
+test "a long last bar is refused if a bar line closes it, or else queried" with scenarios {
+  with_tool(() => {
+    text = "tempo: 1000\nC4 D4 E4 F4 | G4 A4 G4 F4 E4"
+    expect run_command("-", input: "{text} |")
+      == refusal(1, "line 2, at |: the last bar has too many beats")
+    expect run_command("-", input: text).stdout.contains("Or is the last bar 1 beat too long?\n")
+  })
+}
+
 test "the whole report" with scenarios {
   with_tool(() => {
     result = run_command("- -g 2 -s 4 -c 1", input: "tempo: 1000\nC4:2! F4:2! | G4:4! | B4:2 E4:2")

@@ -11,6 +11,7 @@ pub table Problem | advice: Str {
   bad_tempo       | "expected 10 to 1000 beats a minute, as in `tempo: 120`"
   late_setting    | "settings go above the first note"
   uneven_bar      | "the bar before this note has too many or too few beats"
+  long_last_bar   | "the last bar has too many beats"
 }
 
 pub data Mistake { line: Int, word: Text, problem: Problem }
@@ -20,13 +21,13 @@ type Reader {
   tune: Tune = Tune { notes: [] },
   ticks: Int = 0,
   has_bar_line: Bool = false,
-  // A bar line in the wrong place is only a mistake once a note follows it, since a tune with a
-  // pickup ends on a short bar.
+  bar_start: Int = 0,  // The tick of the latest bar line that was in the right place.
+  // A bar line in the wrong place isn't a mistake at once, since a tune may end on a short bar.
   is_after_uneven_bar: Bool = false,
 }
 
 pub fn parse(text: Str) -> Tune {
-  var reader = Reader {}
+  var reader = Reader {}, last_line = 0
   for index, line in text.trim_prefix("\u{feff}").lines() {
     words = without_comment(line)
     if words.first() is some(name) and name is "beats:" | "tempo:" {
@@ -38,8 +39,13 @@ pub fn parse(text: Str) -> Tune {
     }
 
     for word in words {
+      last_line = index + 1
       reader.add(word) catch problem { fail Mistake { line: index + 1, word, problem } }
     }
+  }
+
+  if reader.ends_on_long_bar() {
+    fail Mistake { line: last_line, word: "|", problem: :long_last_bar }
   }
 
   if reader.tune.notes.all(note => note.pitch is none) { fail NoNotes {} }
@@ -82,6 +88,14 @@ fn Reader.add_bar_line(edit self) {
   if not @has_bar_line and @ticks < @tune.meter.bar_ticks() { @tune.meter.pickup = @ticks }
   @has_bar_line = true
   @is_after_uneven_bar = @tune.meter.ticks_into_bar(@ticks) != 0
+  if not @is_after_uneven_bar { @bar_start = @ticks }
+}
+
+// The closing bar line may cut a bar short. After more than a bar, as when a note is tied over, it
+// has to leave just the room that the pickup needs.
+fn Reader.ends_on_long_bar(self) -> Bool {
+  bar = @tune.meter.bar_ticks()
+  @is_after_uneven_bar and @ticks - @bar_start > bar and @ticks % bar != 0
 }
 
 fn parse_note(word: Str) -> Note {

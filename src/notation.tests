@@ -25,6 +25,33 @@ test "only a short first bar is a pickup" {
   expect parse("C4:5 | C4:3") fails Mistake { problem: :uneven_bar, .. }
 }
 
+test "a last bar that's too long is refused" {
+  expect parse("C4 D4 E4 F4 |\nG4 A4 G4 F4 E4 |\n\n# the end") fails Mistake {
+    line: 2,
+    word: "|",
+    problem: :long_last_bar,
+  }
+
+  expect parse(
+    each("C4:5 |", "C4:4 | C4:5 ||", "C4:4 | C4:4 D4:1/24 |", "G3 | C4:4 | C4:5 |")
+  ) fails Mistake { problem: :long_last_bar, .. }
+}
+
+test "a last bar may be short, or tied over to meet the pickup" {
+  expect parse(each("C4:4 | C4:3 ||", "G3 | C4:4 | C4:4 |", "G3 | C4:4 | C4:7 |")) succeeds
+}
+
+test "with every bar line written, only the first and last bars may be short, and none long" {
+  (first, middle, last) = (each(1..6), each(1..6), each(1..6))
+  text = "beats: 3\nC4:{first} | D4:{middle} | E4:{last} |"
+  meets_pickup = first < 3 and (first + last) % 3 == 0
+  if first <= 3 and middle == 3 and (last <= 3 or meets_pickup) {
+    expect parse(text).meter.pickup == first % 3 * 24
+  } else {
+    expect parse(text) fails Mistake { problem: :uneven_bar | :long_last_bar, .. }
+  }
+}
+
 test "a mistake names its line and its word" {
   expect parse("C4\n\nD4 H4") fails Mistake { line: 3, word: "H4", problem: :bad_pitch }
 }

@@ -41,7 +41,9 @@ pub fn summary(song: Tune) -> Text {
   over = song.ticks() % song.meter.bar_ticks()
   if over > 0 {
     missing = duration(song.meter.bar_ticks() - over)
-    text += "It starts again {missing} short of a whole bar. Is a rest missing at the end?\n"
+    text += "It starts again {missing} short of a whole bar. Is a rest missing at the end?"
+    if song.ticks() > over { text += " Or is the last bar {duration(over)} too long?" }
+    text += "\n"
   }
 
   text
