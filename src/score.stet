@@ -34,11 +34,40 @@ pub table Interval | title: Str      | harshness: u8 {
   major_seventh    | "major seventh" | 3
 }
 
-pub fn interval(key: u8, other: u8) -> Interval { Interval.all[(Int(key) - Int(other)).abs() % 12] }
+pub spec fn semitones_apart(a: Int, b: Int) -> Int { (a - b).abs() % 12 }
+
+// README.md's table of intervals.
+pub spec fn harshness(a: Int, b: Int) -> Int {
+  match semitones_apart(a, b) {
+    1 | 11 => 3
+    2 | 6 => 2
+    10 => 1
+    else => 0
+  }
+}
+
+pub fn interval(key: u8, other: u8) -> Interval {
+  claim Int(result) == semitones_apart(key, other) and result.harshness == harshness(key, other)
+
+  Interval.all[(Int(key) - Int(other)).abs() % 12]
+}
+
+// README.md's table of places in the bar, with NOTES.md's rule for longer bars.
+pub spec fn weight(meter: Meter, tick: Int) -> Int {
+  half_beat = (tick - meter.pickup).floor_mod(24 * meter.beats_per_bar) / 12
+  if half_beat % 2 == 1 { return 1 }
+  if half_beat == 0 { return 4 }
+  if meter.beats_per_bar % 3 == 0 {
+    return if half_beat % 6 == 0 { 3 } else { 2 }
+  }
+
+  if meter.beats_per_bar >= 4 and half_beat == meter.beats_per_bar { 3 } else { 2 }
+}
 
 // How much a clash stands out at a tick of the tune.
 pub fn accent(meter: Meter, tick: Int) -> u8 {
   claim 1 <= result <= 4
+  claim result == weight(meter, tick)
 
   into_bar = meter.ticks_into_bar(tick)
   beat = into_bar / ticks_per_beat
@@ -58,7 +87,7 @@ pub spec fn is_tick_of(song: Tune, at: Size, tick: Tick) -> Bool {
   tick.note < song.notes.size
     and song.start(tick.note) <= at < song.start(tick.note) + song.notes[tick.note].ticks
     and tick.key == song.notes[tick.note].key()
-    and tick.accent == accent(song.meter, at)
+    and tick.accent == weight(song.meter, at)
 }
 
 // The tune, with an item for each of its ticks.
@@ -87,7 +116,14 @@ pub spec fn is_dissonant(a: Int, b: Int) -> Bool { (a - b).abs() % 12 is 1 | 2 |
 
 // The cost of two singers' ticks sounding together. Each singer feels the beat from their own place
 // in the tune, so if their bar lines differ, the stronger accent counts.
+pub spec fn cost(one: Tick, other: Tick) -> Int {
+  (some(a), some(b)) = (one.key, other.key) else return 0
+  harshness(a, b) * max(one.accent, other.accent)
+}
+
 pub fn points(one: Tick, other: Tick) -> u16 {
+  claim result == cost(one, other)
+
   // Seconds, sevenths and the tritone cost something on any beat, and nothing else does.
   claim if one.accent > 0 {
     (result > 0) == (one.key is some(a) and other.key is some(b) and is_dissonant(a, b))
@@ -116,7 +152,7 @@ pub spec fn cost_at(line: [Tick], entry: Int, later_entry: Int, now: Int) -> Int
   if line.size == 0 {
     0
   } else {
-    points(singing(line, entry, now), singing(line, later_entry, now))
+    cost(singing(line, entry, now), singing(line, later_entry, now))
   }
 }
 
@@ -166,4 +202,8 @@ pub fn total(line: [Tick], round: Round) -> Int {
   sum
 }
 
-pub fn of(song: Tune, round: Round) -> Int { total(timeline(song), round) }
+pub fn of(song: Tune, round: Round) -> Int {
+  claim result == every_pair(timeline(song), round.spacing * ticks_per_beat, round.groups)
+
+  total(timeline(song), round)
+}
