@@ -83,3 +83,9 @@ pub proof fn distances_cover_every_pair(line: [Tick], gap: Int, groups: Int) {
     one_more_pair_at_each_distance(line, gap, groups - 1, groups)
   }
 }
+
+// A later group can be placed by the earlier group's tick in the tune, whatever turn they're on.
+pub proof fn seen_from_earlier(line: [Tick], entry: Int, lag: Int, now: Int) {
+  require line.size > 0
+  claim singing(line, entry + lag, now) == singing(line, lag, (now - entry).floor_mod(line.size))
+}
