@@ -36,7 +36,7 @@ pub spec fn is_sounding(line: [Tick], lag: Int, clash: Clash, now: Int) -> Bool 
   0 <= now < line.size
     and line[now].note == clash.ahead.note
     and score.singing(line, lag, now).note == clash.behind.note
-    and score.cost_at(line, 0, lag, now) > 0
+    and score.amount_at(:points, line, 0, lag, now) > 0
 }
 
 // The clash begins at the two places that it names, and not before, with the interval that it
@@ -58,7 +58,7 @@ pub spec fn lasts_as_named(line: [Tick], lag: Int, clash: Clash) -> Bool {
 
 // What a pair of groups pays for the ticks before `end`.
 pub spec fn cost_before(line: [Tick], lag: Int, end: Int) -> Int {
-  range_list(0, end).sum(now => score.cost_at(line, 0, lag, now))
+  range_list(0, end).sum(now => score.amount_at(:points, line, 0, lag, now))
 }
 
 pub spec fn costs_as_named(line: [Tick], lag: Int, pairs: Int, clash: Clash) -> Bool {
@@ -80,7 +80,7 @@ pub spec fn times_listed(found: [Clash], apart: Int, now: Int) -> Int {
 }
 
 pub spec fn times_heard(line: [Tick], lag: Int, now: Int) -> Int {
-  if score.cost_at(line, 0, lag, now) > 0 { 1 } else { 0 }
+  if score.amount_at(:points, line, 0, lag, now) > 0 { 1 } else { 0 }
 }
 
 fn between(line: [Tick], round: Round, apart: Int) -> List<Clash> {
@@ -91,7 +91,8 @@ fn between(line: [Tick], round: Round, apart: Int) -> List<Clash> {
   }
 
   claim result.sum(clash => clash.points)
-    == (round.groups - apart) * score.heard(line, 0, apart * (round.spacing * ticks_per_beat))
+    == (round.groups - apart)
+      * score.heard(:points, line, 0, apart * (round.spacing * ticks_per_beat))
 
   lag = round.entry(apart)
   pairs = round.groups - apart
@@ -109,17 +110,17 @@ fn between(line: [Tick], round: Round, apart: Int) -> List<Clash> {
       times_listed(found, apart, now) == times_heard(line, lag, now)
     }
 
-    invariant if tick > 0 and score.cost_at(line, 0, lag, tick - 1) > 0 {
+    invariant if tick > 0 and score.amount_at(:points, line, 0, lag, tick - 1) > 0 {
       found.last() is some(clash) and clash.ahead.tick + clash.ticks == tick
     }
 
     follower_tick = (tick - lag).floor_mod(line.size)
     follower = line[follower_tick]
     points = pairs * score.points(leader, follower)
-    prove score.points(leader, follower) == score.cost_at(line, 0, lag, tick)
-    prove (points > 0) == (score.cost_at(line, 0, lag, tick) > 0)
+    prove score.points(leader, follower) == score.amount_at(:points, line, 0, lag, tick)
+    prove (points > 0) == (score.amount_at(:points, line, 0, lag, tick) > 0)
     prove cost_before(line, lag, tick + 1)
-      == cost_before(line, lag, tick) + score.cost_at(line, 0, lag, tick)
+      == cost_before(line, lag, tick) + score.amount_at(:points, line, 0, lag, tick)
     prove pairs * cost_before(line, lag, tick + 1) == pairs * cost_before(line, lag, tick) + points
     (some(a), some(b)) = (leader.key, follower.key) else continue
     if points == 0 { continue }
@@ -174,7 +175,8 @@ pub fn find(song: Tune, round: Round) -> List<Clash> {
   spec gap = round.spacing * ticks_per_beat
   var found = List<Clash>()
   for apart in 1..round.groups {
-    invariant found.sum(clash => clash.points) == score.by_distance(line, gap, round.groups, apart)
+    invariant found.sum(clash => clash.points)
+      == score.by_distance(:points, line, gap, round.groups, apart)
     invariant every clash in found { clash.apart < apart and is_true(line, round, clash) }
     invariant every nearer in 1..apart {
       every now in 0..line.size {
@@ -185,7 +187,7 @@ pub fn find(song: Tune, round: Round) -> List<Clash> {
     found.append(between(line, round, apart))
   }
 
-  proof score.distances_cover_every_pair(line, gap, round.groups)
+  proof score.distances_cover_every_pair(:points, line, gap, round.groups)
   found.sort_by(clash => -clash.points)
   found
 }
@@ -213,7 +215,7 @@ pub proof fn no_clash_is_missed(song: Tune, round: Round, earlier: Size, later: 
   prove one == line[tick] and other == score.singing(line, lag, tick)
   prove one.accent > 0
   if one.key is some(a) and other.key is some(b) and score.is_dissonant(a, b) {
-    prove score.cost_at(line, 0, lag, tick) > 0
+    prove score.amount_at(:points, line, 0, lag, tick) > 0
     prove times_listed(find(song, round), later - earlier, tick) == 1
     prove every clash in find(song, round) {
       if clash.covers(later - earlier, tick) { is_sounding(line, lag, clash, tick) }

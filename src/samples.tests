@@ -63,8 +63,13 @@ pub fn Sample.with_sound(self, at: Size, sound: Sound) -> Sample {
 pub fn Sample.tune(self) -> Tune { notation.parse(@text()) }
 pub fn Sample.round(self) -> Round { Round { groups: @groups, spacing: @spacing } }
 
+// The score, and the ticks for which pairs of groups both sing, clash and are in unison.
+pub data Heard { score: Int = 0, together: Int = 0, clashing: Int = 0, in_unison: Int = 0 }
+
+pub fn Sample.model_score(self) -> Int { @listen(@spacing).score }
+
 // Has every group sing the tune over and over, and listens to one turn once they've all come in.
-pub fn Sample.model_score(self) -> Int {
+pub fn Sample.listen(self, spacing: Int) -> Heard {
   var beat_weights: List<Int> = if @is_waltz { [4, 2, 2] } else { [4, 2, 3, 2] }
   if @has_one_beat_pickup() { beat_weights = [2] + beat_weights[..beat_weights.size - 1] }
   var once = List<(Int?, Int)>()
@@ -80,28 +85,33 @@ pub fn Sample.model_score(self) -> Int {
     }
   }
 
-  all_in = @groups * @spacing * 24
+  all_in = @groups * spacing * 24
   parts = List.filled_by(@groups, group => {
-    var part = List.filled<(Int?, Int)>(group * @spacing * 24, (none, 0))
+    var part = List.filled<(Int?, Int)>(group * spacing * 24, (none, 0))
     while part.size < all_in + once.size { part.extend(once) }
     part
   })
 
-  var total = 0
+  var heard = Heard {}
   for now in all_in..all_in + once.size {
     for later in 0..@groups {
       for earlier in 0..later {
         (some(a), a_weight) = parts[earlier][now] else continue
         (some(b), b_weight) = parts[later][now] else continue
-        total += max(a_weight, b_weight) * match (a - b).abs() % 12 {
+        harshness = match (a - b).abs() % 12 {
           1 | 11 => 3
           2 | 6 => 2
           10 => 1
           else => 0
         }
+
+        heard.score += max(a_weight, b_weight) * harshness
+        heard.together += 1
+        if harshness > 0 { heard.clashing += 1 }
+        if a % 12 == b % 12 { heard.in_unison += 1 }
       }
     }
   }
 
-  total
+  heard
 }

@@ -140,41 +140,55 @@ pub fn behind(line: [Tick], tick: Int, lag: Int) -> Tick {
   line[(tick - lag).floor_mod(line.size)]
 }
 
-// These define the score, and are never run. `singing` is what a group that entered at `entry` is
-// doing at the time `now`, and `heard` is what two groups cost over one whole turn of the loop.
+// What can be added up over the pairs of groups: the score, or the ticks for which both sing, for
+// which they clash, or for which they're on the same note or its octave.
+pub type Measure = points | together | clashing | in_unison
+
+pub spec fn amount(what: Measure, one: Tick, other: Tick) -> Int {
+  (some(a), some(b)) = (one.key, other.key) else return 0
+  match what {
+    :points => cost(one, other)
+    :together => 1
+    :clashing => if is_dissonant(a, b) { 1 } else { 0 }
+    :in_unison => if semitones_apart(a, b) == 0 { 1 } else { 0 }
+  }
+}
+
+// These define the totals, and are never run. `singing` is what a group that entered at `entry` is
+// doing at the time `now`, and `heard` is two groups' amount over one whole turn of the loop.
 pub spec fn singing(line: [Tick], entry: Int, now: Int) -> Tick {
   require line.size > 0
 
   line[(now - entry).floor_mod(line.size)]
 }
 
-pub spec fn cost_at(line: [Tick], entry: Int, later_entry: Int, now: Int) -> Int {
+pub spec fn amount_at(what: Measure, line: [Tick], entry: Int, later_entry: Int, now: Int) -> Int {
   if line.size == 0 {
     0
   } else {
-    cost(singing(line, entry, now), singing(line, later_entry, now))
+    amount(what, singing(line, entry, now), singing(line, later_entry, now))
   }
 }
 
-pub spec fn heard(line: [Tick], entry: Int, later_entry: Int) -> Int {
-  range_list(0, line.size).sum(now => cost_at(line, entry, later_entry, now))
+pub spec fn heard(what: Measure, line: [Tick], entry: Int, later_entry: Int) -> Int {
+  range_list(0, line.size).sum(now => amount_at(what, line, entry, later_entry, now))
 }
 
-pub spec fn heard_with_earlier(line: [Tick], gap: Int, group: Int) -> Int {
-  range_list(0, group).sum(earlier => heard(line, earlier * gap, group * gap))
+pub spec fn heard_with_earlier(what: Measure, line: [Tick], gap: Int, group: Int) -> Int {
+  range_list(0, group).sum(earlier => heard(what, line, earlier * gap, group * gap))
 }
 
-pub spec fn every_pair(line: [Tick], gap: Int, groups: Int) -> Int {
-  range_list(0, groups).sum(group => heard_with_earlier(line, gap, group))
+pub spec fn every_pair(what: Measure, line: [Tick], gap: Int, groups: Int) -> Int {
+  range_list(0, groups).sum(group => heard_with_earlier(what, line, gap, group))
 }
 
 // The score of two groups, one of them `lag` ticks behind the other, over one turn of the loop.
 fn pair_score(line: [Tick], lag: Int) -> Int {
-  claim result == heard(line, 0, lag)
+  claim result == heard(:points, line, 0, lag)
 
   var total = 0
   for tick, leader in line {
-    invariant total == range_list(0, tick).sum(now => cost_at(line, 0, lag, now))
+    invariant total == range_list(0, tick).sum(now => amount_at(:points, line, 0, lag, now))
 
     total += points(leader, behind(line, tick, lag))
   }
@@ -184,7 +198,7 @@ fn pair_score(line: [Tick], lag: Int) -> Int {
 
 // The score of every pair of groups, added up. It's 0 if nothing clashes.
 pub fn total(line: [Tick], round: Round) -> Int {
-  claim result == every_pair(line, round.spacing * ticks_per_beat, round.groups)
+  claim result == every_pair(:points, line, round.spacing * ticks_per_beat, round.groups)
 
   spec gap = round.spacing * ticks_per_beat
 
@@ -192,9 +206,9 @@ pub fn total(line: [Tick], round: Round) -> Int {
   // ones as the group before it did, and with the first group too.
   var sum = 0, with_earlier_groups = 0
   for group in 1..round.groups {
-    invariant with_earlier_groups == heard_with_earlier(line, gap, group - 1)
+    invariant with_earlier_groups == heard_with_earlier(:points, line, gap, group - 1)
 
-    proof one_more_group(line, gap, group - 1)
+    proof one_more_group(:points, line, gap, group - 1)
     with_earlier_groups += pair_score(line, round.entry(group))
     sum += with_earlier_groups
   }
@@ -203,7 +217,7 @@ pub fn total(line: [Tick], round: Round) -> Int {
 }
 
 pub fn of(song: Tune, round: Round) -> Int {
-  claim result == every_pair(timeline(song), round.spacing * ticks_per_beat, round.groups)
+  claim result == every_pair(:points, timeline(song), round.spacing * ticks_per_beat, round.groups)
 
   total(timeline(song), round)
 }

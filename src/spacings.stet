@@ -1,5 +1,5 @@
 // Rates every entry spacing, and puts them in order.
-import ./score { Groups, Round, Spacing, Tick }
+import ./score { Groups, Measure, Round, Spacing, Tick }
 import ./tune { Tune, ticks_per_beat }
 
 // `together` is how long pairs of groups both sing, in ticks added up over the pairs. The other
@@ -9,7 +9,27 @@ pub data Blend { together: Int = 0, clashing: Int = 0, in_unison: Int = 0 }
 pub data Rating { round: Round, score: Int, blend: Blend, is_whole_bars: Bool }
 
 // Unison never clashes, and nor does taking turns, but neither makes a round.
-pub fn Blend.is_thin(self) -> Bool { @in_unison >= @together - @in_unison }
+pub fn Blend.is_thin(self) -> Bool {
+  claim result == (2 * @in_unison >= @together)
+
+  @in_unison >= @together - @in_unison
+}
+
+// The total over every pair of groups, for one whole turn of the loop.
+pub spec fn measured(what: Measure, line: [Tick], round: Round) -> Int {
+  score.every_pair(what, line, round.spacing * ticks_per_beat, round.groups)
+}
+
+pub spec fn is_blend_of(line: [Tick], round: Round, found: Blend) -> Bool {
+  found.together == measured(:together, line, round)
+    and found.clashing == measured(:clashing, line, round)
+    and found.in_unison == measured(:in_unison, line, round)
+}
+
+// Pairs of groups are on different notes for more than half of the time that they both sing.
+pub spec fn makes_harmony(line: [Tick], round: Round) -> Bool {
+  2 * measured(:in_unison, line, round) < measured(:together, line, round)
+}
 
 // The widest spacing that brings the last group in before the first has finished, or 0 if there's
 // none.
@@ -21,20 +41,51 @@ pub fn widest(tune_ticks: Size, groups: Groups) -> Size {
   max(tune_ticks - 1, 0) / ((groups - 1) * ticks_per_beat)
 }
 
-pub fn blend(line: [Tick], round: Round) -> Blend {
+// The blend of two groups, one of them `lag` ticks behind the other.
+fn pair_blend(line: [Tick], lag: Int) -> Blend {
+  claim result.together == score.heard(:together, line, 0, lag)
+  claim result.clashing == score.heard(:clashing, line, 0, lag)
+  claim result.in_unison == score.heard(:in_unison, line, 0, lag)
+
   var found = Blend {}
-  for apart in 1..round.groups {
-    pairs = round.groups - apart
-    for tick, leader in line {
-      (some(a), some(b)) =
-        (leader.key, score.behind(line, tick, round.entry(apart)).key) else continue
-      found.together += pairs
-      interval = score.interval(a, b)
-      if interval.harshness > 0 { found.clashing += pairs }
-      if interval is :unison { found.in_unison += pairs }
-    }
+  for tick, leader in line {
+    invariant found.together
+      == range_list(0, tick).sum(now => score.amount_at(:together, line, 0, lag, now))
+    invariant found.clashing
+      == range_list(0, tick).sum(now => score.amount_at(:clashing, line, 0, lag, now))
+    invariant found.in_unison
+      == range_list(0, tick).sum(now => score.amount_at(:in_unison, line, 0, lag, now))
+
+    (some(a), some(b)) = (leader.key, score.behind(line, tick, lag).key) else continue
+    found.together += 1
+    interval = score.interval(a, b)
+    if interval.harshness > 0 { found.clashing += 1 }
+    if interval is :unison { found.in_unison += 1 }
   }
 
+  found
+}
+
+pub fn blend(line: [Tick], round: Round) -> Blend {
+  claim is_blend_of(line, round, result)
+
+  spec gap = round.spacing * ticks_per_beat
+  var found = Blend {}
+  for apart in 1..round.groups {
+    invariant found.together == score.by_distance(:together, line, gap, round.groups, apart)
+    invariant found.clashing == score.by_distance(:clashing, line, gap, round.groups, apart)
+    invariant found.in_unison == score.by_distance(:in_unison, line, gap, round.groups, apart)
+
+    pairs = round.groups - apart
+    pair = pair_blend(line, round.entry(apart))
+    found.together += pairs * pair.together
+    found.clashing += pairs * pair.clashing
+    found.in_unison += pairs * pair.in_unison
+  }
+
+  proof score.distances_cover_every_pair(:together, line, gap, round.groups)
+  proof score.distances_cover_every_pair(:clashing, line, gap, round.groups)
+  proof score.distances_cover_every_pair(:in_unison, line, gap, round.groups)
   found
 }
 
@@ -50,12 +101,25 @@ pub fn ranked(song: Tune, groups: Groups) -> List<Rating> {
     rating.round.groups == groups and rating.score == score.of(song, rating.round)
   }
 
+  claim every rating in result {
+    is_blend_of(score.timeline(song), rating.round, rating.blend)
+  }
+
   // Nothing that makes real harmony beats the first, and a thin spacing is only a last resort.
   claim every rating in result {
     if result[0].blend.is_thin() {
       rating.blend.is_thin() and result[0].score <= rating.score
     } else {
       rating.blend.is_thin() or result[0].score <= rating.score
+    }
+  }
+
+  // That's true of what the groups really sing, whatever the ratings say.
+  claim every spacing: Spacing {
+    other = Round { groups, spacing }
+    if spacing <= result.size and makes_harmony(score.timeline(song), other) {
+      makes_harmony(score.timeline(song), result[0].round)
+        and score.of(song, result[0].round) <= score.of(song, other)
     }
   }
 

@@ -1,5 +1,5 @@
 import ./notation
-import ./samples { Sample }
+import ./samples { Heard, Sample }
 
 const row_your_boat: [u8] = embed "../tunes/row-your-boat.txt"
 
@@ -33,10 +33,38 @@ test "among equal scores, whole bars win, and then the narrower spacing" {
 test "no spacing with real harmony beats the best one" (sample: Sample) {
   ratings = ranked(sample.tune(), sample.groups)
   best = ratings.first() else return
-  for rating in ratings {
-    spacing = samples.SampleSpacing.of(rating.round.spacing) else continue
-    expect rating.blend.is_thin() or best.score <= Sample { ..sample, spacing }.model_score()
+  for spacing in 1..=ratings.size {
+    heard = sample.listen(spacing)
+    expect 2 * heard.in_unison >= heard.together or best.score <= heard.score
   }
+}
+
+test "every spacing has the model's score and blend, in NOTES.md's order" (sample: Sample) {
+  ticks = sample.notes.sum(note => note.span.ticks)
+  var expected = List<(Int, Heard)>(), spacing = 1
+  while (sample.groups - 1) * spacing * 24 < ticks {
+    expected.push((spacing, sample.listen(spacing)))
+    spacing += 1
+  }
+
+  bar = if sample.is_waltz { 3 } else { 4 }
+  expected.sort_by(((beats, heard)) => {
+    (2 * heard.in_unison >= heard.together, heard.score, beats % bar != 0, heard.in_unison, beats)
+  })
+
+  expect ranked(sample.tune(), sample.groups)
+      .map(rating => (Int(rating.round.spacing), as_heard(rating)))
+    == expected
+}
+
+fn as_heard(rating: Rating) -> Heard {
+  Blend { together, clashing, in_unison } = rating.blend
+  Heard { score: rating.score, together, clashing, in_unison }
+}
+
+test "exactly half in unison is thin, and a tick less isn't" {
+  expect Blend { together: 48, in_unison: 24 }.is_thin()
+  expect not Blend { together: 48, in_unison: 23 }.is_thin()
 }
 
 test "the blend adds up every pair of groups, and leaves out rests" {
