@@ -3,7 +3,7 @@
 // A change is made to the tune itself, and the whole round is scored again. So every group sings
 // it, and a note that mends one clash is charged for any that it starts elsewhere.
 import ./score { Round }
-import ./tune { Pitch, Tune }
+import ./tune { Note, Pitch, Tune }
 
 const max_move = 4  // In semitones, which is a major third.
 
@@ -32,9 +32,38 @@ pub spec fn changes_only(before: Tune, after: Tune, at: Int) -> Bool {
     and every i, note in before.notes { (after.notes[i] == note) == (i != at) }
 }
 
+pub spec fn uses_pitch(song: Tune, pitch: Pitch) -> Bool {
+  any note in song.notes { note.pitch == pitch }
+}
+
+// A pitch that the tune already uses, and at most a major third from the note that was written.
+pub spec fn is_small_change(original: Tune, at: Size, pitch: Pitch) -> Bool {
+  at < original.notes.size
+    and original.notes[at].pitch is some(written)
+    and 1 <= (Int(pitch.key()) - Int(written.key())).abs() <= 4
+    and uses_pitch(original, pitch)
+}
+
+pub spec fn stays_close(original: Tune, after: Tune) -> Bool {
+  after.notes.size == original.notes.size and every at, note in after.notes {
+    note == original.notes[at]
+      or (note.pitch is some(pitch) and is_small_change(original, at, pitch))
+  }
+}
+
+// The rule that the search is judged by. It shares nothing with `palette` or `allowed_move`.
+pub spec fn is_allowed(original: Tune, current: Tune, at: Size, pitch: Pitch) -> Bool {
+  is_small_change(original, at, pitch)
+    and not original.notes[at].is_locked
+    and at < current.notes.size
+    and current.notes[at] == original.notes[at]
+}
+
 // The pitches that a repair may choose from. Keeping to the tune's own keeps it in its key, and in
 // the singers' range.
-pub fn palette(song: Tune) -> List<Pitch> {
+fn palette(song: Tune) -> List<Pitch> {
+  claim every pitch: Pitch { result.has(pitch) == uses_pitch(song, pitch) }
+
   var pitches = List<Pitch>()
   for note in song.notes {
     if note.pitch is some(pitch) { pitches.push_unique(pitch) }
@@ -47,7 +76,7 @@ fn distance(a: Pitch, b: Pitch) -> Int { (Int(a.key()) - Int(b.key())).abs() }
 
 // How many semitones a note would move to reach this pitch, or none if that isn't allowed. A note
 // that has been repaired is left alone, so that it can't creep away from the original.
-pub fn allowed_move(original: Tune, current: Tune, at: Size, pitch: Pitch) -> Int? {
+fn allowed_move(original: Tune, current: Tune, at: Size, pitch: Pitch) -> Int? {
   note = try original.notes.get(at)
   if note.is_locked or current.notes.get(at) != note { return none }
   semitones = distance(try note.pitch, pitch)
@@ -56,6 +85,8 @@ pub fn allowed_move(original: Tune, current: Tune, at: Size, pitch: Pitch) -> In
 
 pub fn with_pitch(take song: Tune, at: Size, pitch: Pitch) -> Tune {
   require at < song.notes.size
+  claim result.meter == old song.meter and result.tempo == old song.tempo
+  claim result.notes == (old song.notes).with_item_at(at, Note { ..old song.notes[at], pitch })
 
   song.notes[at].pitch = pitch
   song
@@ -70,8 +101,7 @@ pub spec fn is_no_better(
   pitch: Pitch,
   floor: Int,
 ) -> Bool {
-  at >= current.notes.size
-    or allowed_move(original, current, at, pitch) is none
+  not is_allowed(original, current, at, pitch)
     or score.of(with_pitch(current, at, pitch), round) >= floor
 }
 
@@ -84,7 +114,7 @@ pub spec fn none_below(
   floor: Int,
 ) -> Bool {
   every at in 0..count {
-    every pitch in palette(original) { is_no_better(original, current, round, at, pitch, floor) }
+    every pitch: Pitch { is_no_better(original, current, round, at, pitch, floor) }
   }
 }
 
@@ -131,17 +161,24 @@ fn best_repair(original: Tune, current: Tune, round: Round) -> Repair? {
   best
 }
 
+pub spec fn is_allowed_repair(original: Tune, current: Tune, repair: Repair) -> Bool {
+  repair.note < repair.tune.notes.size
+    and repair.tune.notes[repair.note].pitch is some(pitch)
+    and is_allowed(original, current, repair.note, pitch)
+}
+
 spec fn is_step(original: Tune, current: Tune, repair: Repair, round: Round) -> Bool {
   has_same_rhythm(current, repair.tune)
     and changes_only(current, repair.tune, repair.note)
-    and repair.note < original.notes.size
-    and not original.notes[repair.note].is_locked
+    and is_allowed_repair(original, current, repair)
     and repair.score == score.of(repair.tune, round)
     and repair.score < score.of(current, round)
 }
 
 // The tune after these repairs.
 pub fn applied(song: Tune, repairs: [Repair]) -> Tune {
+  claim result == (repairs.last()?.tune else song)
+
   if repairs.is_empty() { song } else { repairs[repairs.size - 1].tune }
 }
 
@@ -159,6 +196,20 @@ pub fn suggest(song: Tune, round: Round, max_changes: Size) -> List<Repair> {
       and repair.score < score.of(before, round)
   }
 
+  // Each is allowed, and no other allowed change would have done better.
+  claim every i, repair in result {
+    before = if i == 0 { song } else { result[i - 1].tune }
+    is_allowed_repair(song, before, repair)
+      and none_below(song, before, round, song.notes.size, repair.score)
+  }
+
+  claim every i, repair in result {
+    every earlier in result[..i] { earlier.note != repair.note }
+  }
+
+  // However many repairs there are, no note ends up far from what was written.
+  claim every repair in result { stays_close(song, repair.tune) }
+
   // It only stops short when no allowed change would help.
   claim if result.size < max_changes {
     last = applied(song, result)
@@ -167,6 +218,11 @@ pub fn suggest(song: Tune, round: Round, max_changes: Size) -> List<Repair> {
 
   var repairs = List<Repair>()
   while repairs.size < max_changes {
+    invariant every made in repairs {
+      made.note < song.notes.size
+        and applied(song, repairs).notes.get(made.note) != song.notes[made.note]
+    }
+
     repair = best_repair(song, applied(song, repairs), round) else break
     repairs.push(repair)
   }
