@@ -1,6 +1,6 @@
 // Synthesizes one singer going once through the tune.
 import math { tau }
-import ./tune { Tempo, Tune, ticks_per_beat }
+import ./tune { Note, Tempo, Tune, ticks_per_beat }
 
 pub const sample_rate = 44_100
 
@@ -14,24 +14,65 @@ const release_samples = sample_rate / 14
 
 // This is rounded once, here, so that every length and every entry is an exact number of samples.
 pub fn samples_per_tick(tempo: Tempo) -> Size {
+  // A minute's worth of beats lasts a minute, to within half a sample for each tick.
+  claim 2 * (result * tempo * ticks_per_beat - 60 * sample_rate).abs() <= tempo * ticks_per_beat
+
   ticks_per_minute = tempo * ticks_per_beat
   (60 * sample_rate + ticks_per_minute / 2) / ticks_per_minute
 }
 
+// The sample at which a note begins.
+pub spec fn onset(song: Tune, index: Int) -> Int {
+  require 0 <= index <= song.notes.size
+
+  song.start(index) * samples_per_tick(song.tempo)
+}
+
 pub fn sing(song: Tune) -> List<i16> {
-  var samples = List<i16>()
-  for note in song.notes {
-    count = note.ticks * samples_per_tick(song.tempo)
-    match note.key() {
-      some(key) => samples.append(tone(key, count))
-      none => samples.grow_by(count, 0)
+  claim result.size == song.ticks() * samples_per_tick(song.tempo)
+
+  // Each note's sound fills exactly that note's place in the tune.
+  claim every index, note in song.notes {
+    if sound(note, song.tempo) returns its_sound {
+      result[onset(song, index)..onset(song, index + 1)] == its_sound
     }
+  }
+
+  var samples = List<i16>()
+  for index, note in song.notes {
+    invariant samples.size == onset(song, index)
+    invariant every earlier in 0..index {
+      0 <= onset(song, earlier) <= onset(song, earlier + 1) <= samples.size
+    }
+
+    invariant every earlier in 0..index {
+      if sound(song.notes[earlier], song.tempo) returns its_sound {
+        samples[onset(song, earlier)..onset(song, earlier + 1)] == its_sound
+      }
+    }
+
+    samples.append(sound(note, song.tempo))
   }
 
   samples
 }
 
+pub fn sound(note: Note, tempo: Tempo) -> List<i16> {
+  claim result.size == note.ticks * samples_per_tick(tempo)
+  claim if note.pitch is none {
+    every sample in result { sample == 0 }
+  }
+
+  count = note.ticks * samples_per_tick(tempo)
+  match note.key() {
+    some(key) => tone(key, count)
+    none => List.filled(count, 0)
+  }
+}
+
 fn tone(key: u8, count: Size) -> List<i16> {
+  claim result.size == count
+
   hertz = 440.0 * 2.0.pow((F64(key) - 69.0) / 12.0)
 
   // A harmonic above half the sample rate would fold back as a wrong note.
