@@ -2,7 +2,7 @@
 // it, so no two groups can sing anything different.
 import io
 import ./score { Groups, Round }
-import ./tune { Tune }
+import ./tune { Tune, ticks_per_beat }
 import ./voice { sample_rate }
 
 const times_through = 2  // Twice, so that the wrap is heard.
@@ -19,14 +19,38 @@ pub type Frames = Int where 0 <= it <= max_frames
 
 // `gap` is the number of frames between one group's entry and the next.
 pub type Recording { voice: List<i16>, groups: Groups, gap: Frames, frames: Frames }
+  // It ends just as the last group does, so nobody is cut off.
+  claim @frames == (@groups - 1) * @gap + 2 * @voice.size
+
+pub spec fn frames_in_beats(song: Tune, beats: Int) -> Int {
+  beats * ticks_per_beat * voice.samples_per_tick(song.tempo)
+}
+
+pub spec fn frames_needed(song: Tune, round: Round) -> Int {
+  (round.groups - 1) * frames_in_beats(song, round.spacing)
+    + 2 * song.ticks() * voice.samples_per_tick(song.tempo)
+}
 
 // From the first group's entry to the last one's final note.
 pub fn length(song: Tune, round: Round) -> Frames {
+  claim if frames_needed(song, round) <= max_frames {
+    succeeds and result == frames_needed(song, round)
+  } else {
+    fails
+  }
+
   ticks = round.entry(round.groups - 1) + times_through * song.ticks()
   Frames.of(ticks * voice.samples_per_tick(song.tempo)) else fail TooLong {}
 }
 
 pub fn Recording.new(song: Tune, round: Round) -> Recording {
+  claim fails == (frames_needed(song, round) > max_frames)
+  claim if succeeds {
+    result.voice == voice.sing(song)
+      and result.groups == round.groups
+      and result.gap == frames_in_beats(song, round.spacing)
+  }
+
   frames = length(song, round)
   Recording {
     voice: voice.sing(song),
@@ -40,6 +64,16 @@ pub fn Recording.seconds(self) -> Int { @frames.ceil_div(sample_rate) }
 
 // What one group is singing at a frame. It's silent before its entry and after its last note.
 pub fn Recording.part(self, group: Group, frame: Frames) -> i16 {
+  spec since = frame - group * @gap
+  claim result
+    == if 0 <= since < @voice.size {
+      @voice[since]
+    } else if @voice.size <= since < 2 * @voice.size {
+      @voice[since - @voice.size]
+    } else {
+      0
+    }
+
   since_entry = frame - group * @gap
   if 0 <= since_entry < times_through * @voice.size { @voice[since_entry % @voice.size] } else { 0 }
 }
@@ -58,6 +92,7 @@ pub proof fn every_group_sings_the_same(recording: Recording, group: Group, fram
 // far side, which is easier on the ears in headphones.
 fn gains(group: Group, groups: Groups) -> (Int, Int) {
   require group < groups
+  claim result.0 > 0 and result.1 > 0  // Nobody is silenced, on either side.
 
   last = groups - 1
   (last + 6 * (last - group), last + 6 * group)
@@ -69,15 +104,37 @@ pub proof fn groups_stand_left_to_right(earlier: Group, later: Group, groups: Gr
   claim gains(earlier, groups).1 < gains(later, groups).1
 }
 
+// A group's gain on one side, where side 0 is the left.
+spec fn Recording.gain(self, side: Int, group: Int) -> Int {
+  if not 0 <= group < @groups { return 0 }
+  if side == 0 { gains(group, @groups).0 } else { gains(group, @groups).1 }
+}
+
+spec fn Recording.share(self, side: Int, group: Int, frame: Frames) -> Int {
+  if 0 <= group < @groups { @gain(side, group) * @part(group, frame) } else { 0 }
+}
+
+// The weighted average of all the groups' parts.
+spec fn Recording.average(self, side: Int, frame: Frames) -> Int {
+  total = range_list(0, @groups).sum(group => @gain(side, group))
+  if total == 0 { return 0 }
+  range_list(0, @groups).sum(group => @share(side, group, frame)) / total
+}
+
 // Each side is a weighted average of the groups, so it can't clip.
 fn Recording.mix(self, frame: Frames) -> (i16, i16) {
   claim never panics
+  claim result.0 == @average(0, frame) and result.1 == @average(1, frame)
 
   var left = 0, right = 0, left_total = 0, right_total = 0
   for group in 0..@groups {
     invariant group <= left_total <= group << 23 and group <= right_total <= group << 23
     invariant -32768 * left_total <= left <= 32767 * left_total
     invariant -32768 * right_total <= right <= 32767 * right_total
+    invariant left_total == range_list(0, group).sum(earlier => @gain(0, earlier))
+    invariant right_total == range_list(0, group).sum(earlier => @gain(1, earlier))
+    invariant left == range_list(0, group).sum(earlier => @share(0, earlier, frame))
+    invariant right == range_list(0, group).sum(earlier => @share(1, earlier, frame))
 
     sample = Int(@part(group, frame))
     (left_gain, right_gain) = gains(group, @groups)
@@ -108,16 +165,39 @@ fn header(frames: Frames) -> List<u8> {
   out
 }
 
+// A frame is the left side's sample and then the right's, each with its low byte first.
+spec fn Recording.has_frame(self, bytes: [u8], index: Int, frame: Int) -> Bool {
+  0 <= frame < @frames
+    and 0 <= 4 * index <= bytes.size - 4
+    and is_sample(bytes[4 * index], bytes[4 * index + 1], @average(0, frame))
+    and is_sample(bytes[4 * index + 2], bytes[4 * index + 3], @average(1, frame))
+}
+
+spec fn is_sample(low: Int, high: Int, sample: Int) -> Bool {
+  low + 256 * high == if sample < 0 { sample + 65_536 } else { sample }
+}
+
+fn Recording.block(self, first: Frames, end: Frames) -> List<u8> {
+  require first <= end <= @frames
+  claim result.size == 4 * (end - first)
+  claim every index in 0..end - first { @has_frame(result, index, first + index) }
+
+  var bytes = List<u8>()
+  for frame in first..end {
+    invariant bytes.size == 4 * (frame - first)
+    invariant every index in 0..frame - first { @has_frame(bytes, index, first + index) }
+
+    (left, right) = @mix(frame)
+    bytes.put_le16(u16.wrap(left))
+    bytes.put_le16(u16.wrap(right))
+  }
+
+  bytes
+}
+
 pub fn Recording.write_wav(self, add: fn([u8]) fails io.Error) {
   add(header(@frames))
   for first in 0..@frames by frames_per_block {
-    var block = List<u8>()
-    for frame in first..min(first + frames_per_block, @frames) {
-      (left, right) = @mix(frame)
-      block.put_le16(u16.wrap(left))
-      block.put_le16(u16.wrap(right))
-    }
-
-    add(block)
+    add(@block(first, min(first + frames_per_block, @frames)))
   }
 }

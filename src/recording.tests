@@ -40,6 +40,29 @@ test "each group sings the same sound twice, from its own place between left and
   }
 }
 
+test "groups that overlap are added together, in every frame of a WAV of several blocks" {
+  (groups, spacing) = (each(2, 3, 4), each(1, 2))
+  notes = ["C4:1/3", "G4:2/3", "r:1/2", "E5:3/2", "Bb3:4"]
+  once = notes.flat_map(note => if note.starts_with("r") {
+    List.filled(beat / 2, i16(0))
+  } else {
+    voice.sing(notation.parse("tempo: 1000\n{note}"))
+  })
+
+  bytes = wav("tempo: 1000\n{notes.join(" ")}", Round { groups, spacing })
+  for side in 0..2 {
+    var sums = List.filled(((groups - 1) * spacing + 14) * beat, 0)
+    for group in 0..groups {
+      steps_from_far_side = if side == 0 { groups - 1 - group } else { group }
+      for at, sample in once + once {
+        sums[group * spacing * beat + at] += (groups - 1 + 6 * steps_from_far_side) * Int(sample)
+      }
+    }
+
+    expect channel(bytes, side) == sums.map(sum => sum / (4 * groups * (groups - 1)))
+  }
+}
+
 test "groups in unison are as loud as one voice, and no louder" {
   bytes = wav("tempo: 1000\nA4 A4 A4 A4", Round { groups: 4, spacing: 1 })
   solo = voice.sing(notation.parse("tempo: 1000\nA4")).map(sample => Int(sample))
