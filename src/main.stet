@@ -67,6 +67,14 @@ fn read_tune(path: Path?, out: Path) -> Tune {
 }
 
 fn choose_round(song: Tune, ratings: [Rating], options: Options) -> Round {
+  claim fails == ((options.spacing else 1) > ratings.size)
+  claim if succeeds {
+    match options.spacing {
+      some(spacing) => result == Round { groups: options.groups, spacing }
+      none => result == ratings[0].round
+    }
+  }
+
   too_short =
     "a tune of {report.duration(song.ticks())} is over before group {options.groups} comes in"
   best = ratings.first() else fail Failure.bad_tune(too_short)
@@ -115,7 +123,24 @@ fn save_sound(song: Tune, round: Round, out: Path, source: Path?) -> Text {
   "Saved {out}: {sound.seconds().with_noun("second", "seconds")}, with group 1 on the left and group {round.groups} on the right.\n"
 }
 
+// Whether this is the round that was chosen, and the tune that was read with all its repairs made.
+spec fn is_outcome(options: Options, song: Tune, repaired: Tune, round: Round) -> Bool {
+  choose_round(song, spacings.ranked(song, options.groups), options) returns chosen
+    and round == chosen
+    and repaired == repairs.applied(song, repairs.suggest(song, round, options.changes))
+}
+
 fn run(options: Options) {
+  // The WAV and the list of clashes are both of that tune and that round.
+  claim before Recording.new(sung, round) {
+    any read_tune(_, _) returned song { is_outcome(options, song, sung, round) }
+  }
+
+  claim before report.clash_list(listed, round, found) {
+    found == clashes.find(listed, round)
+      and any read_tune(_, _) returned song { is_outcome(options, song, listed, round) }
+  }
+
   out: Path = if options.out is some(file) { file.path() } else { "round.wav" }
   song = read_tune(options.tune.path(), out)
 
