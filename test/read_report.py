@@ -1,0 +1,133 @@
+#!/usr/bin/env python3
+"""Reads the built program's report as a song leader would, and checks it against the tune.
+
+The proofs stop at the parser and at the report's wording. This goes from text to text, with a
+model that's written from README.md and NOTES.md, in every meter and with sharps and flats.
+"""
+import collections
+import itertools
+import os
+import random
+import re
+import subprocess
+from fractions import Fraction
+
+KEYS = {"G3": 55, "Bb3": 58, "Cb4": 59, "C4": 60, "C#4": 61, "D4": 62, "Eb4": 63, "E4": 64,
+        "F4": 65, "F#4": 66, "A4": 69, "B#4": 72, "D5": 74, "r": None}
+CLASHES = {1: ("minor second", 3), 2: ("major second", 2), 6: ("tritone", 2),
+           10: ("minor seventh", 1), 11: ("major seventh", 3)}
+
+Tick = collections.namedtuple("Tick", "note name bar beat weight")
+
+
+def ticks_of(notes, per_bar, pickup):
+    ticks = []
+    for index, (name, length) in enumerate(notes):
+        for _ in range(length):
+            bar, into = divmod(len(ticks) - pickup, 24 * per_bar)
+            strong = range(0, per_bar, 3) if per_bar % 3 == 0 else [per_bar / 2] * (per_bar >= 4)
+            weight = 1 if into % 24 >= 12 else 4 if into < 24 else 3 if into // 24 in strong else 2
+            ticks.append(Tick(index, name, bar + 1, 1 + Fraction(into, 24), weight))
+    return ticks
+
+
+def meetings(ticks, groups, spacing):
+    """Follows each pair of groups through one turn of the earlier group."""
+    for earlier, later in itertools.combinations(range(1, groups + 1), 2):
+        for at, ahead in enumerate(ticks):
+            behind_at = at - (later - earlier) * spacing * 24
+            behind = ticks[behind_at]
+            if "r" not in (ahead.name, behind.name):
+                apart = abs(KEYS[ahead.name] - KEYS[behind.name]) % 12
+                points = CLASHES.get(apart, ("", 0))[1] * max(ahead.weight, behind.weight)
+                yield (earlier, later), at, ahead, behind, apart, points, behind_at < 0
+
+
+def beats(number):
+    whole, part = divmod(number, 1)
+    return " ".join(str(piece) for piece in (whole, part) if piece)
+
+
+def place(tick):
+    return f"{f'bar {tick.bar}' if tick.bar else 'pickup'} beat {beats(tick.beat)}"
+
+
+def rating(ticks, groups, spacing):
+    met = [(apart, points) for *_, apart, points, _ in meetings(ticks, groups, spacing)]
+    if not met:
+        return ["0", "-", "-", "the groups never sing together"]
+    clashing, unison = sum(points > 0 for _, points in met), sum(apart == 0 for apart, _ in met)
+    shares = ["<1%" if 0 < 100 * n < len(met) else f"{100 * n // len(met)}%" for n in (clashing, unison)]
+    return [str(sum(points for _, points in met))] + shares + ["mostly unison"] * (2 * unison >= len(met))
+
+
+def clashes(ticks, groups, spacing):
+    """A row for each pair of groups, and each stretch for which the same two notes clash."""
+    heard = [meeting for meeting in meetings(ticks, groups, spacing) if meeting[5]]
+    runs = itertools.groupby(enumerate(heard), lambda m: (m[1][0], m[1][1] - m[0], m[1][2].note, m[1][3].note))
+    for _, run in runs:
+        run = [meeting for _, meeting in run]
+        pair, _, ahead, behind, apart, _, is_wrap = run[0]
+        length = f"{beats(Fraction(len(run), 24))} {'beats' if len(run) > 24 else 'beat'}"
+        yield (pair, sum(meeting[5] for meeting in run), f"{ahead.name}, {place(ahead)}",
+               f"{behind.name}, {place(behind)}", f"{CLASHES[apart][0]} for {length}", *["(wrap)"] * is_wrap)
+
+
+def table(report, heading):
+    rows = report.partition(heading)[2].splitlines()[1:]
+    return [re.split("  +", row.strip()) for row in itertools.takewhile(lambda row: row.startswith("  "), rows)]
+
+
+def listed_clashes(report):
+    for points, who, *rest in table(report, "Group behind"):
+        pairs = [(int(a), int(b)) for a, b in re.findall(r"(\d+)\+(\d+)", who)]
+        if " to " in who:
+            pairs = list(zip(*(range(first, last + 1) for first, last in zip(*pairs))))
+        yield from ((pair, Fraction(int(points), len(pairs)), *rest) for pair in pairs)
+
+
+def check(chooser):
+    per_bar, groups = chooser.randint(1, 12), chooser.randint(2, 6)
+    pitches = chooser.sample(list(KEYS), 6)
+    notes = [(chooser.choice(pitches), chooser.choice([1, 8, 12, 24, 24, 36, 60])) for _ in range(9)]
+    notes.append(("C4", 24 * groups))
+    pickup = notes[0][1] if notes[0][1] < 24 * per_bar and chooser.random() < 0.5 else 0
+    locks = [chooser.choice(["", "", "!"]) for _ in notes]
+    words = [f"{name}:{length}/24{lock}" for (name, length), lock in zip(notes, locks)]
+    tune = f"beats: {per_bar}\ntempo: 1000\n{words[0]} {'|' * bool(pickup)} {' '.join(words[1:])}"
+    command = [os.environ["PROGRAM"], "-", "-g", str(groups), "-o", "/dev/null"]
+    report = subprocess.run(command, input=tune, text=True, stdout=subprocess.PIPE, check=True).stdout
+    context = f"{groups} groups:\n{tune}\n\n{report}"
+
+    ticks = ticks_of(notes, per_bar, pickup)
+    rated = {s: rating(ticks, groups, s) for s in range(1, len(ticks)) if (groups - 1) * s * 24 < len(ticks)}
+    assert {int(name.split()[0]): rest for name, *rest in table(report, "Unison")} == rated, context
+    spacing = int(re.search(r"Best: a new group every (\d+)", report)[1])
+    in_harmony = {s: int(row[0]) for s, row in rated.items() if len(row) == 3}
+    assert not in_harmony or in_harmony[spacing] == min(in_harmony.values()), context
+
+    # Make each change at the place that the report gives.
+    changes = table(report, "  Where")
+    for where, change, scores in changes:
+        index = next(tick.note for tick in ticks if place(tick) == where)
+        before = int(rating(ticks, groups, spacing)[0])
+        old, new = change.split(" to ")
+        assert notes[index][0] == old and not locks[index], context
+        notes[index] = (new, notes[index][1])
+        ticks = ticks_of(notes, per_bar, pickup)
+        after = int(rating(ticks, groups, spacing)[0])
+        assert scores == f"{before} to {after}" and after < before, context
+
+    if changes:
+        written = report.split("with those changes:\n")[1].split("\n\n")[0].split()[4:]
+        parts = [re.fullmatch(r"([^:!]+):?([^!]*)(!?)", word).groups() for word in written if word != "|"]
+        assert [(name, Fraction(length or 1) * 24) for name, length, _ in parts] == notes, context
+        assert [lock for *_, lock in parts] == locks, context
+
+    listed = sorted(listed_clashes(report))
+    assert listed == sorted(clashes(ticks, groups, spacing)), context
+    return len(changes), len(listed)
+
+
+counts = [check(random.Random(seed)) for seed in range(150)]
+assert sum(1 for changes, listed in counts if changes and listed) > 50, "too few tunes had clashes"
