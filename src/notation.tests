@@ -75,7 +75,11 @@ test "bad settings are refused" {
     ..,
   }
 
-  expect parse("tempo: 5") fails Mistake { problem: :bad_tempo, .. }
+  expect parse(each("tempo: 5", "tempo: 1001", "tempo: fast")) fails Mistake {
+    problem: :bad_tempo,
+    ..,
+  }
+
   expect parse("C4\nbeats: 3") fails Mistake { problem: :late_setting, .. }
 }
 

@@ -195,3 +195,9 @@ test duration {
   36 => "1 1/2 beats"
   96 => "4 beats"
 }
+
+test percent {
+  0, Blend { together: 1000 }   => "0%"
+  9, Blend { together: 1000 }   => "<1%"
+  499, Blend { together: 1000 } => "49%"
+}

@@ -66,3 +66,19 @@ test "middle C is key 60, and an accidental can cross into another octave" {
   expect Pitch { letter: :c, accidental: :flat, octave: 4 }.key() == 59
   expect Pitch { letter: :b, accidental: :sharp, octave: 8 }.key() == 120
 }
+
+// Every claim about pitches takes `Pitch.key` on trust, so this tries them all.
+test "each pitch has its key on a keyboard" {
+  var key = 12
+  for octave in 0..=8 {
+    for name in "c.d.ef.g.a.b".chars {
+      if Letter.from_name("{name}") is some(letter) {
+        expect Pitch { letter, accidental: :natural, octave }.key() == key
+        expect Pitch { letter, accidental: :sharp, octave }.key() == key + 1
+        expect Pitch { letter, accidental: :flat, octave }.key() == key - 1
+      }
+
+      key += 1
+    }
+  }
+}

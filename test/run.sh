@@ -54,6 +54,11 @@ cmp round.wav redirected.wav
 cat tune | expect_exit 0 "$PROGRAM" - -o redirected.wav
 cat tune | expect_exit 0 "$PROGRAM" - -o /dev/null
 
+# Twice through, this tune just fits in a WAV, but not with 100 beats before the second group.
+printf 'tempo: 10\nC4 r:999 r:1000' | expect_exit 1 "$PROGRAM" - -g 2 -s 100 -o long.wav
+expect_text err 'too long for a WAV'
+[ ! -e long.wav ]
+
 expect_exit 2 "$PROGRAM" missing
 expect_text err 'no such file or folder'
 
