@@ -105,6 +105,8 @@ fn between(line: [Tick], round: Round, apart: Int) -> List<Clash> {
 
     invariant every clash in found { begins_as_named(line, lag, clash) }
     invariant every clash in found { lasts_as_named(line, lag, clash) }
+
+    // The points are kept up to date as a clash grows, so they are right wherever it ends.
     invariant every clash in found { costs_as_named(line, lag, pairs, clash) }
     invariant every now in 0..tick {
       times_listed(found, apart, now) == times_heard(line, lag, now)

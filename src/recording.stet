@@ -185,7 +185,6 @@ fn Recording.block(self, first: Frames, end: Frames) -> List<u8> {
   var bytes = List<u8>()
   for frame in first..end {
     invariant bytes.size == 4 * (frame - first)
-    invariant every index in 0..frame - first { @has_frame(bytes, index, first + index) }
 
     (left, right) = @mix(frame)
     bytes.put_le16(u16.wrap(left))

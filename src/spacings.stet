@@ -83,6 +83,7 @@ pub fn blend(line: [Tick], round: Round) -> Blend {
     found.in_unison += pairs * pair.in_unison
   }
 
+  // For each measure, counting the pairs by their distance is the same as counting them one by one.
   proof score.distances_cover_every_pair(:together, line, gap, round.groups)
   proof score.distances_cover_every_pair(:clashing, line, gap, round.groups)
   proof score.distances_cover_every_pair(:in_unison, line, gap, round.groups)

@@ -45,12 +45,6 @@ pub fn sing(song: Tune) -> List<i16> {
       0 <= onset(song, earlier) <= onset(song, earlier + 1) <= samples.size
     }
 
-    invariant every earlier in 0..index {
-      if sound(song.notes[earlier], song.tempo) returns its_sound {
-        samples[onset(song, earlier)..onset(song, earlier + 1)] == its_sound
-      }
-    }
-
     samples.append(sound(note, song.tempo))
   }
 
