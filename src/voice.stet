@@ -53,6 +53,7 @@ pub fn sing(song: Tune) -> List<i16> {
 
 pub fn sound(note: Note, tempo: Tempo) -> List<i16> {
   claim result.size == note.ticks * samples_per_tick(tempo)
+  claim if note.pitch is some(pitch) { result == tone(pitch.key(), result.size) }
   claim if note.pitch is none {
     every sample in result { sample == 0 }
   }

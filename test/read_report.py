@@ -82,7 +82,9 @@ def listed_clashes(report):
     for points, who, *rest in table(report, "Group behind"):
         pairs = [(int(a), int(b)) for a, b in re.findall(r"(\d+)\+(\d+)", who)]
         if " to " in who:
-            pairs = list(zip(*(range(first, last + 1) for first, last in zip(*pairs))))
+            (first, its_partner), (last, last_partner) = pairs
+            assert its_partner - first == last_partner - last, who
+            pairs = [(group, group + its_partner - first) for group in range(first, last + 1)]
         yield from ((pair, Fraction(int(points), len(pairs)), *rest) for pair in pairs)
 
 
@@ -105,6 +107,10 @@ def check(chooser):
     spacing = int(re.search(r"Best: a new group every (\d+)", report)[1])
     in_harmony = {s: int(row[0]) for s, row in rated.items() if len(row) == 3}
     assert not in_harmony or in_harmony[spacing] == min(in_harmony.values()), context
+    whole_bars = {s: points for s, points in in_harmony.items() if s % per_bar == 0}
+    easier = re.search(r"the best of those is (\d+)", report)
+    assert bool(easier) == bool(whole_bars and spacing % per_bar), context
+    assert not easier or whole_bars[int(easier[1])] == min(whole_bars.values()), context
 
     # Make each change at the place that the report gives.
     changes = table(report, "  Where")
