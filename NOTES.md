@@ -5,6 +5,7 @@
 - **Does unison "harmonize"?** It never clashes, so a tune that repeats itself would win by not being a round at all. Taken as no: a spacing that is mostly unison is scored and listed, but ranks below all the others.
 - **Is a fourth a clash?** Strict counterpoint says so, but campfire rounds are full of them. Taken as no.
 - **Are spacings compared before or after repair?** Before. Only the chosen spacing is repaired.
+- **Which file is a piped tune's?** A pipe doesn't say. Taken as any file that could be one, so a piped tune's sound only replaces a WAV or an empty file. A tune that's named still replaces any file but its own, even another tune.
 
 ## Rules that must always hold
 1. Every group sings exactly the same notes and lengths, offset by its entry.

@@ -14,7 +14,7 @@ Does your tune work as a round? Give this command its notes and the number of gr
 | `-c`, `--changes N` | Change at most this many notes. The default is 3, and 0 keeps the tune as written. |
 | `-o`, `--out WAV` | Where to save the sound. The default is round.wav. An old file is replaced, unless it's the tune. If the tune comes from standard input or a pipe, only a WAV or an empty file is replaced. |
 
-It exits with 1 for a tune that it can't use, 2 for a wrong option or a file that it can't read, and 3 if it can't write.
+It exits with 1 for a tune that it can't use, 2 for a wrong option, a file that it can't read or one that it won't replace, and 3 if it can't write.
 
 ## Writing a tune
 
@@ -43,13 +43,20 @@ A repair moves one unlocked note by up to a major third, to a pitch that the tun
 
 ## What's proved, and what's only tested
 
-Proved, for every tune:
-- A repair never changes the rhythm or a locked note. Each changes one note and lowers the total score, and they only stop early when no allowed change would help.
-- The score adds up every pair of groups over one whole loop, including the wrap. Only seconds, sevenths and tritones cost anything.
-- The points in the list of clashes add up to exactly that score.
-- Every spacing that fits is rated. None scores lower than the best, apart from those that are mostly unison or never overlap.
-- In the mixer, every group is the first group's sound delayed by its entry, and stands to the right of the group before it. The mix can't clip.
+The proofs begin with the tune as it was read. They end at the values that the report is given, and at the blocks of samples that go into the WAV.
 
-Only tested: reading and printing tunes, the exact weights, which changes are allowed, measuring unison, the notes and places that each clash names, the report, the synthesized notes, the WAV's format and timing, and not overwriting the tune. Scores and repairs are also compared with a slow model on generated tunes.
+| | Proved, for every tune | Only tested |
+|-|-|-|
+| The score | It adds up every pair of groups over one whole loop, including the wrap, with exactly the weights above. | Which key on a keyboard a pitch is, though every pitch is tried. |
+| Spacings | Every spacing that fits is rated, with its true score and its true time in unison and in clashes. If any makes real harmony, so does the best, and none that does scores lower. Real harmony means that pairs of groups are on different notes, octaves aside, for more than half of the time that they both sing. | How ties are broken, and the order after the best. |
+| Repairs | A repair never changes the rhythm or a locked note, and lowers the total score. It moves one note by at most a major third, to a pitch of the tune, and no note moves twice. No other such change would have scored lower, and repairs only stop early when none would help. | How ties are broken. |
+| Clashes | Each moment at which any two groups clash is listed exactly once, and no other moment is. Each clash has the right groups, notes, places, length, interval and points, and is a wrap just when the group behind is a turn behind. The worst comes first, and they add up to the score. | |
+| The sound | Each note's sound fills exactly its place in the tune, and rests are silent. Every group sings that same sound twice, delayed by its entry, and nobody is cut off. Each frame is a weighted average of all the groups, from left to right, and can't clip. A recording is refused only if a WAV can't hold it. | That a tone is at the right frequency, the WAV's header, and that the blocks are all written, in order. |
+| The command | The recording and the list of clashes are made from the repaired tune, at the best spacing or the one that you asked for. | Reading the options and the tune, including its bar lines. All that's printed, including the repaired tune and the verdict. |
+| Your tune's file | The only write to a file is the save of the WAV. It comes after a check has found that the tune is a plain file other than that one, or else that the old file holds no tune. | Telling that a file holds no tune, and that a safe file is accepted. |
+
+The check on your tune's file is made on each run, just before the save, so it can't see a file that another program puts there afterward. The proofs are about runs that finish: apart from the mixer's arithmetic, they don't rule out a crash. Sums and indexes that aren't proved safe are checked at run time, and stop the program if they fail.
+
+Scores, rankings and repairs are also compared with a slow model on generated tunes. A script checks the built program's printed rankings, changes and clashes against a second model, and another listens to its WAV.
 
 A camp song takes well under a second. The time grows with the square of the tune's length: 2,000 beats for four groups take about 25 seconds.
