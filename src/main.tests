@@ -130,6 +130,15 @@ test "a named tune's sound replaces any other file" with scenarios {
   })
 }
 
+test "another tune is never overwritten" with scenarios {
+  with_tool(() => {
+    write_file("other", "C4 E4 G4 E4")
+    result = run_command("-o other tune")
+    expect read_file("other") == "C4 E4 G4 E4"
+    expect result == refusal(2, "--out isn't a WAV and may be a tune, so choose another")
+  })
+}
+
 test "a sound that can't be saved is reported" with scenarios {
   with_tool(() => {
     expect run_command("tune -o nowhere/a.wav")
