@@ -18,6 +18,9 @@ claim before io.save_with(out, _, _) {
   last may_replace(out, source) returned true and read_input(source, _) returned _
 }
 
+// No tune is ever lost, whether or not it's the one that was read.
+claim before io.save_with(out, _, _) { last holds_no_tune(out) returned true }
+
 // Tests whether a tune works as a round.
 data Options {
   tune: cli.FileOrDash,  // the tune's notes, or - for standard input
@@ -86,8 +89,27 @@ fn choose_round(song: Tune, ratings: [Rating], options: Options) -> Round {
   Round { groups: options.groups, spacing }
 }
 
+spec fn had_nothing_to_lose(path: Path) -> Bool {
+  any io.stat(asked) returned stat {
+    asked == path and if stat is some(found) { found.kind is not :file or found.size == 0 }
+  }
+}
+
+spec fn began_as_wav(path: Path) -> Bool {
+  any io.File.read_exact(file, at, _) returned got {
+    file.name == path.display()
+      and at == 0
+      and got is some(start)
+      and start.size == 12
+      and start.starts_with("RIFF")
+      and start.ends_with("WAVE")
+  }
+}
+
 // Whether the file is missing, empty, a WAV, or a device such as /dev/null.
 fn holds_no_tune(path: Path) -> Bool {
+  claim if succeeds and result { had_nothing_to_lose(path) or began_as_wav(path) }
+
   found = io.stat(path) else return true
   if found.kind is not :file or found.size == 0 { return true }
   start = io.open(path).read_exact(0, 12) else return false
