@@ -5,7 +5,7 @@
 - **Does unison "harmonize"?** It never clashes, so a tune that repeats itself would win by not being a round at all. Taken as no: a spacing that is mostly unison is scored and listed, but ranks below all the others.
 - **Is a fourth a clash?** Strict counterpoint says so, but campfire rounds are full of them. Taken as no.
 - **Are spacings compared before or after repair?** Before. Only the chosen spacing is repaired.
-- **Which file is a piped tune's?** A pipe doesn't say. Taken as any file that could be one, so a piped tune's sound only replaces a WAV or an empty file. A tune that's named still replaces any file but its own, even another tune.
+- **May the sound replace any file at `--out`?** Taken as no, since it may be a tune. Only a WAV or an empty file is replaced, and there's no option to force it.
 
 ## Rules that must always hold
 1. Every group sings exactly the same notes and lengths, offset by its entry.
@@ -14,7 +14,7 @@
 4. Each repair lowers the total clash score, with the changed note sung by every group.
 5. Every clash between any two groups is counted and listed, including those where the tune wraps around to its beginning.
 6. No spacing that makes real harmony has a lower score than the one I'm told is best.
-7. My tune's file is never overwritten.
+7. None of my tunes is ever overwritten.
 
 ## Other rules that a user would notice
 - A spacing is "mostly unison" if pairs of groups are on the same note, or its octave, for at least half of the time that they both sing. One where they never sing together ranks with those.

@@ -12,7 +12,7 @@ Does your tune work as a round? Give this command its notes and the number of gr
 | `-g`, `--groups N` | How many groups sing. The default is 3. |
 | `-s`, `--spacing BEATS` | Repair and record this spacing, in place of the best one. |
 | `-c`, `--changes N` | Change at most this many notes. The default is 3, and 0 keeps the tune as written. |
-| `-o`, `--out WAV` | Where to save the sound. The default is round.wav. An old file is replaced, unless it's the tune. If the tune comes from standard input or a pipe, only a WAV or an empty file is replaced. |
+| `-o`, `--out WAV` | Where to save the sound. The default is round.wav. Only an old WAV or an empty file is replaced, so a slip here can't cost you a tune. |
 
 It exits with 1 for a tune that it can't use, 2 for a wrong option, a file that it can't read or one that it won't replace, and 3 if it can't write.
 
@@ -53,9 +53,9 @@ The proofs begin with the tune as it was read. They end at the values that the r
 | Clashes | Each moment at which any two groups clash is listed exactly once, and no other moment is. Each clash has the right groups, notes, places, length, interval and points, and is a wrap just when the group behind is a turn behind. The worst comes first, and they add up to the score. | |
 | The sound | Each note's sound fills exactly its place in the tune, and rests are silent. Every group sings that same sound twice, delayed by its entry, and nobody is cut off. Each frame is a weighted average of all the groups, from left to right, and can't clip. A recording is refused only if a WAV can't hold it. | That a tone is at the right frequency, the WAV's header, and that the blocks are all written, in order. |
 | The command | The recording and the list of clashes are made from the repaired tune, at the best spacing or the one that you asked for. | Reading the options and the tune, including its bar lines. All that's printed, including the repaired tune and the verdict. |
-| Your tune's file | The only write to a file is the save of the WAV. It comes after a check has found that the tune is a plain file other than that one, or else that the old file holds no tune. | Telling that a file holds no tune, and that a safe file is accepted. |
+| Your files | The only write to a file is the save of the WAV. It comes after a check has found that the old file is missing, is empty, begins as a WAV does, or isn't a plain file. | That no tune begins as a WAV does, and that such files are accepted. |
 
-The check on your tune's file is made on each run, just before the save, so it can't see a file that another program puts there afterward. The proofs are about runs that finish: apart from the mixer's arithmetic, they don't rule out a crash. Sums and indexes that aren't proved safe are checked at run time, and stop the program if they fail.
+The check on the old file is made on each run, just before the save, so it can't see a file that another program puts there afterward. The proofs are about runs that finish: apart from the mixer's arithmetic, they don't rule out a crash. Sums and indexes that aren't proved safe are checked at run time, and stop the program if they fail.
 
 Scores, rankings and repairs are also compared with a slow model on generated tunes. A script checks the built program's printed rankings, changes and clashes against a second model, and another listens to its WAV.
 

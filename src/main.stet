@@ -11,14 +11,8 @@ import ./score { Groups, Round, Spacing }
 import ./spacings { Rating }
 import ./tune { Tune }
 
-// The WAV is the only file that's written, and only where it can't replace the tune that was read.
+// The WAV is the only file that's written, and never over a tune, even one that wasn't read.
 claim never uses files except [files.read, io.save_with]
-
-claim before io.save_with(out, _, _) {
-  last may_replace(out, source) returned true and read_input(source, _) returned _
-}
-
-// No tune is ever lost, whether or not it's the one that was read.
 claim before io.save_with(out, _, _) { last holds_no_tune(out) returned true }
 
 // Tests whether a tune works as a round.
@@ -116,30 +110,12 @@ fn holds_no_tune(path: Path) -> Bool {
   start.starts_with("RIFF") and start.ends_with("WAVE")
 }
 
-// A pipe doesn't say which file its tune came from, and may have edited it on the way. So unless
-// the tune is a plain file with a name, any file that could hold a tune is left alone.
-fn may_replace(out: Path, source: Path?) -> Bool {
-  claim if succeeds and result and not (holds_no_tune(out) returned true) {
-    source is some(named)
-      and io.is_same_file(named, out) returned false
-      and any io.stat(path) returned stat {
-        path == named and stat is some(found) and found.kind is :file
-      }
-  }
-
-  if source is some(named) and io.stat(named) is some(found) and found.kind is :file {
-    return not io.is_same_file(named, out)
-  }
-
-  holds_no_tune(out)
-}
-
-// Returns the line that tells the user what was saved. `source` is where the tune came from.
-fn save_sound(song: Tune, round: Round, out: Path, source: Path?) -> Text {
+// Returns the line that tells the user what was saved.
+fn save_sound(song: Tune, round: Round, out: Path) -> Text {
   sound = Recording(song, round) catch _ { fail Failure.too_long }
 
-  // This is asked last of all, since whatever fills the pipe may have been writing that file too.
-  is_safe = may_replace(out, source) catch e { fail Failure.write_failed("{e}") }
+  // This is asked last of all, since whatever pipes the tune in may be writing that file too.
+  is_safe = holds_no_tune(out) catch e { fail Failure.write_failed("{e}") }
   if not is_safe { fail Failure.out_may_be_tune }
   io.save_with(out, add => sound.write_wav(add)) catch e { fail Failure.write_failed("{e}") }
   "Saved {out}: {sound.seconds().with_noun("second", "seconds")}, with group 1 on the left and group {round.groups} on the right.\n"
@@ -173,7 +149,7 @@ fn run(options: Options) {
   round = choose_round(song, ratings, options)
   made = repairs.suggest(song, round, options.changes)
   repaired = repairs.applied(song, made)
-  saved = save_sound(repaired, round, out, options.tune.path())
+  saved = save_sound(repaired, round, out)
 
   sections = [
     report.summary(song),
@@ -198,8 +174,7 @@ fn main() -> u8 {
       :bad_tune(message) => report_error(1, message)
       :too_long => report_error(1, "the round is too long for a WAV, which holds about 6.7 hours")
       :out_is_tune => report_error(2, "the sound would overwrite the tune, so choose another --out")
-      :out_may_be_tune =>
-        report_error(2, "--out isn't a WAV and may be the tune, so choose another")
+      :out_may_be_tune => report_error(2, "--out isn't a WAV and may be a tune, so choose another")
       :read_failed(message) => report_error(2, message)
       :write_failed(message) => report_error(3, message)
     }

@@ -102,12 +102,12 @@ test "the tune is never overwritten" with scenarios {
 test "a piped tune is never overwritten, even if it was edited on the way" with scenarios {
   with_tool(() => {
     expect run_command("- -o tune", input: each(scale, "C4 E4 G4 E4"))
-      == refusal(2, "--out isn't a WAV and may be the tune, so choose another")
+      == refusal(2, "--out isn't a WAV and may be a tune, so choose another")
     expect read_file("tune") == scale
   })
 }
 
-test "a piped tune's sound replaces a WAV or an empty file, and nothing else" with scenarios {
+test "the sound replaces a WAV or an empty file, and nothing else" with scenarios {
   with_tool(() => {
     (contents, is_replaced) = each(
       ("", true),
@@ -117,25 +117,17 @@ test "a piped tune's sound replaces a WAV or an empty file, and nothing else" wi
       ("# A big WAVE\nC4 E4", false),
     )
     write_file("round.wav", contents)
-    expect run_command("-", input: scale).exit_code == if is_replaced { 0 } else { 2 }
+    expect run_command(each("tune", "-"), input: scale).exit_code == if is_replaced { 0 } else { 2 }
     expect (read_file("round.wav") == contents) == not is_replaced
-  })
-}
-
-test "a named tune's sound replaces any other file" with scenarios {
-  with_tool(() => {
-    write_file("round.wav", "not a WAV")
-    expect run_command("tune").exit_code == 0
-    expect read_file_bytes("round.wav") is some(sound) and sound.starts_with("RIFF")
   })
 }
 
 test "another tune is never overwritten" with scenarios {
   with_tool(() => {
     write_file("other", "C4 E4 G4 E4")
-    result = run_command("-o other tune")
+    expect run_command("-o other tune")
+      == refusal(2, "--out isn't a WAV and may be a tune, so choose another")
     expect read_file("other") == "C4 E4 G4 E4"
-    expect result == refusal(2, "--out isn't a WAV and may be a tune, so choose another")
   })
 }
 

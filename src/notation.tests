@@ -83,6 +83,11 @@ test "bad settings are refused" {
   expect parse("C4\nbeats: 3") fails Mistake { problem: :late_setting, .. }
 }
 
+// The command relies on this when it replaces a file that begins as a WAV does.
+test "no tune begins with RIFF" (rest: Text) {
+  expect parse("RIFF{rest}") fails Mistake { line: 1, .. }
+}
+
 test "a tune needs something to sing" {
   expect parse(each("", "# nothing", "r r")) fails NoNotes {}
 }

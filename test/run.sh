@@ -36,13 +36,13 @@ cmp tune original
 
 # A pipe doesn't say where its tune came from, whether it's standard input or has a name.
 cat tune | expect_exit 2 "$PROGRAM" - -o tune
-expect_text err 'may be the tune'
+expect_text err 'may be a tune'
 cat tune | expect_exit 2 "$PROGRAM" - -o link
 mkfifo pipe
 timeout 60 sh -c 'cat tune > pipe' &
 expect_exit 2 "$PROGRAM" pipe -o tune
 wait
-expect_text err 'may be the tune'
+expect_text err 'may be a tune'
 cmp tune original
 
 # Here the tune's file only appears after the program has started.
