@@ -17,6 +17,10 @@ test "settings, comments, a byte-order mark and Windows line ends" {
   expect song.meter == Meter { beats_per_bar: 3 } and song.tempo == 90 and song.notes.size == 1
 }
 
+test "a comment ends at a carriage return" {
+  expect keys("C4 D4 E4 F4 | # first\rG4 A4 G4:2 |\r") == [60, 62, 64, 65, 67, 69, 67]
+}
+
 test "only a short first bar is a pickup" {
   expect parse("G3 | C4:4 | C4:3").meter.pickup == 24
   expect parse("| C4:4|C4:6 D4:2 ||").meter.pickup == 0
