@@ -21,6 +21,31 @@ test "a comment ends at a carriage return" {
   expect keys("C4 D4 E4 F4 | # first\rG4 A4 G4:2 |\r") == [60, 62, 64, 65, 67, 69, 67]
 }
 
+// Everything that Unicode says must end a line.
+const line_ends: List<Text> = [
+  "\n",
+  "\r\n",
+  "\r",
+  "\u{b}",
+  "\u{c}",
+  "\u{85}",
+  "\u{2028}",
+  "\u{2029}",
+]
+
+test "a comment hides its own line and no more, however lines end" (sample: Sample, remark: Text) {
+  line_end = line_ends[each(0..line_ends.size)]
+  comment = " #{if line_ends.any(end => remark.contains(end)) { "" } else { remark }}{line_end}"
+  (settings, notes) = sample.text().cut('\n')
+  lines = [settings] + (notes else "").words().list()
+  expect parse(lines.join(comment)) == sample.tune()
+}
+
+test "a mistake names its line, however lines end" {
+  line_end = line_ends[each(0..line_ends.size)]
+  expect parse("C4{line_end}{line_end}H4") fails Mistake { line: 3, word: "H4", .. }
+}
+
 test "only a short first bar is a pickup" {
   expect parse("G3 | C4:4 | C4:3").meter.pickup == 24
   expect parse("| C4:4|C4:6 D4:2 ||").meter.pickup == 0
