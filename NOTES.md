@@ -21,6 +21,7 @@
 - Among spacings with equal scores, whole bars win, then less unison, and then the narrower one.
 - Each singer feels the beat from their own place in the tune. If two groups' bar lines differ, a clash takes the stronger weight.
 - Bars of 6, 9, 12 and so on have a weight of 3 on every third beat. Other even bars of 4 or more have it halfway.
+- A comment runs from a word that begins with `#` to the end of its line. Any of Unicode's line ends will do, including a bare carriage return.
 - A tune that isn't a whole number of bars starts again at once, with a warning. No rest is added.
 - A last bar that's too long is refused if a bar line closes it, unless it's tied over and leaves just the room for the pickup. With no closing bar line, it only gets that warning.
 - A note is repaired at most once. Among equal repairs, the smallest move wins, and then the earliest note.

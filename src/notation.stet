@@ -28,7 +28,7 @@ type Reader {
 
 pub fn parse(text: Str) -> Tune {
   var reader = Reader {}, last_line = 0
-  for index, line in text.trim_prefix("\u{feff}").lines() {
+  for index, line in lines_of(text) {
     words = without_comment(line)
     if words.first() is some(name) and name is "beats:" | "tempo:" {
       reader.set(name, words[1..].join(" ")) catch problem {
@@ -50,6 +50,16 @@ pub fn parse(text: Str) -> Tune {
 
   if reader.tune.notes.all(note => note.pitch is none) { fail NoNotes {} }
   reader.tune
+}
+
+// Old Macs and word processors end lines in other ways, and a comment has to stop at those too.
+fn lines_of(text: Str) -> List<Text> {
+  var plain = text.replace("\r\n", "\n")
+  for line_end in "\r\u{b}\u{c}\u{85}\u{2028}\u{2029}".chars {
+    plain = plain.replace("{line_end}", "\n")
+  }
+
+  plain.lines().map(line => "{line}")  // This also drops a byte-order mark.
 }
 
 // A # only starts a comment at the start of a word, since it's also the sign for a sharp.
