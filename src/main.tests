@@ -149,6 +149,15 @@ test "a tune that's repaired into unison isn't called a round" with scenarios {
   })
 }
 
+test "a round that's only just rough isn't said to clash 15% of the time" with scenarios {
+  with_tool(() => {
+    // Two of its 13 beats clash, which is 15.4%.
+    text = "tempo: 1000\nG4 G4 C4 E4 F4 G4 D4 F4 D4 C4 E4 C4 C4"
+    expect run_command("- -g 2 -c 0", input: text).stdout
+      .contains("It makes a rough round: two groups clash just over 15% of the time.\n")
+  })
+}
+
 test "a tune that's too long to save is refused before it's ranked" with scenarios {
   with_tool(() => {
     expect run_command("-", input: "C4:1000 D4:1000 ".repeat(1000))
