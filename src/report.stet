@@ -176,6 +176,24 @@ test "the verdict turns at 15%" {
   expect verdict(Blend {}).starts_with("It isn't a round")
 }
 
+test "the verdict's figure is true, and on the same side of 15% as the verdict" {
+  together = each(1, 13, 100, 192, 1001)
+  for clashing in 1..=together {
+    said = verdict(Blend { together, clashing })
+    (_, some(ending)) = said.cut_text("two groups clash ") else panic("no figure in {said}")
+    figure = ending.cut('%').0
+    is_rough = said.starts_with("It makes a rough round:")
+    expect is_rough == (100 * clashing > 15 * together)
+    if figure == "<1" {
+      expect 100 * clashing < together
+    } else {
+      whole = figure.trim_prefix("just over ").to_int() else panic("no number in {said}")
+      expect whole * together <= 100 * clashing < (whole + 1) * together
+      expect is_rough == (whole > 15 or figure == "just over 15")
+    }
+  }
+}
+
 test position {
   Meter {}, 0                                => "bar 1 beat 1"
   Meter {}, 132                              => "bar 2 beat 2 1/2"
