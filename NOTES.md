@@ -27,5 +27,6 @@
 - A note is repaired at most once. Among equal repairs, the smallest move wins, and then the earliest note.
 - A clash is listed once for all the pairs of groups that are equally far apart, at the place where it begins.
 - The verdict is on the repaired tune. It's "a round" if pairs clash for at most 15% of the time that they both sing, and "a rough round" above that, unless it's mostly unison.
+- Percentages are rounded down, so a rough round that clashes for less than 16% is said to clash "just over 15%".
 - In the WAV, each group sings the repaired tune twice. The tempo is rounded to a whole number of samples for each 24th of a beat.
 - Octaves run from 0 to 8, a bar has 1 to 64 beats, the tempo is 10 to 1,000, and a note lasts up to 1,000 beats, in whole 24ths. A round that's too long for a WAV, about 6.7 hours, is refused.

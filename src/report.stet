@@ -164,10 +164,12 @@ pub fn verdict(blend: Blend) -> Text {
 
   share = "{percent(blend.clashing, blend)} of the time"
   if blend.clashing * 100 <= blend.together * max_passing_percent {
-    "It makes a round: two groups clash {share}, which passes by easily.\n"
-  } else {
-    "It makes a rough round: two groups clash {share}.\n"
+    return "It makes a round: two groups clash {share}, which passes by easily.\n"
   }
+
+  // The share is rounded down, so on its own it could look like a pass.
+  is_just_over = 100 * blend.clashing / blend.together == max_passing_percent
+  "It makes a rough round: two groups clash {if is_just_over { "just over " } else { "" }}{share}.\n"
 }
 
 test "the verdict turns at 15%" {
