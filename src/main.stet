@@ -139,6 +139,27 @@ fn run(options: Options) {
       and any read_tune(_, _) returned song { is_outcome(options, song, listed, round) }
   }
 
+  // The ranking and the changes begin from the tune as it was read.
+  claim before report.ranking(rated, ratings, round) {
+    ratings == spacings.ranked(rated, options.groups)
+      and choose_round(rated, ratings, options) returns chosen
+      and round == chosen
+      and any read_tune(_, _) returned song { rated == song }
+  }
+
+  claim before report.changes(written, round, made, _) {
+    made == repairs.suggest(written, round, options.changes)
+      and is_outcome(options, written, repairs.applied(written, made), round)
+      and any read_tune(_, _) returned song { written == song }
+  }
+
+  // The verdict is on the same tune and round as the list of clashes.
+  claim before report.verdict(blend) {
+    any report.clash_list(listed, round, _) returned _ {
+      spacings.is_blend_of(score.timeline(listed), round, blend)
+    }
+  }
+
   out: Path = if options.out is some(file) { file.path() } else { "round.wav" }
   song = read_tune(options.tune.path(), out)
 
