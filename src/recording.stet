@@ -44,7 +44,8 @@ pub fn length(song: Tune, round: Round) -> Frames {
 }
 
 pub fn Recording.new(song: Tune, round: Round) -> Recording {
-  claim fails == (frames_needed(song, round) > max_frames)
+  // It's refused just when the file's size wouldn't fit in 32 bits.
+  claim fails == (44 + 4 * frames_needed(song, round) > 0xffff_ffff)
   claim if succeeds {
     result.voice == voice.sing(song)
       and result.groups == round.groups
