@@ -39,7 +39,7 @@ The tune is a loop, so one group's beginning is heard against another's ending. 
 | minor seventh | 1 | any other beat | 2 |
 | any other | 0 | the second half of any beat | 1 |
 
-A repair moves one unlocked note by up to a major third, to a pitch that the tune already uses. Each is the single change that helps most, so a cleverer combination may exist.
+A repair moves one unlocked note by up to a major third, to a pitch that the tune already uses. Each is the single change that helps most, so a cleverer combination may exist. The closing verdict is on the repaired tune, and repairs can turn harmony into unison. For a verdict on your tune as you wrote it, use `-c 0`.
 
 ## What's proved, and what's only tested
 
@@ -59,4 +59,4 @@ The check on the old file is made on each run, just before the save, so it can't
 
 Scores, rankings and repairs are also compared with a slow model on generated tunes. A script checks the built program's printed rankings, changes and clashes against a second model, and another listens to its WAV.
 
-A camp song takes well under a second. The time grows with the square of the tune's length: 2,000 beats for four groups take about 25 seconds.
+A camp song takes well under a second. The time grows with the square of the tune's length: 2,000 beats for four groups take about 25 seconds. It also grows with the number of groups and of changes.
