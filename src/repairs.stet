@@ -3,6 +3,7 @@
 // A change is made to the tune itself, and the whole round is scored again. So every group sings
 // it, and a note that mends one clash is charged for any that it starts elsewhere.
 import ./score { Round }
+import ./spacings
 import ./tune { Note, Pitch, Tune }
 
 const max_move = 4  // In semitones, which is a major third.
@@ -49,6 +50,12 @@ pub spec fn stays_close(original: Tune, after: Tune) -> Bool {
     note == original.notes[at]
       or (note.pitch is some(pitch) and is_small_change(original, at, pitch))
   }
+}
+
+// The groups made real harmony before the change, and are mostly in unison after it.
+pub spec fn spoils_harmony(before: Tune, after: Tune, round: Round) -> Bool {
+  spacings.makes_harmony(score.timeline(before), round)
+    and not spacings.makes_harmony(score.timeline(after), round)
 }
 
 // The rule that the search is judged by. It shares nothing with `palette` or `allowed_move`.
@@ -194,6 +201,12 @@ pub fn suggest(song: Tune, round: Round, max_changes: Size) -> List<Repair> {
     changes_only(before, repair.tune, repair.note)
       and repair.score == score.of(repair.tune, round)
       and repair.score < score.of(before, round)
+  }
+
+  // Real harmony is never lost, whether the tune was written with it or an earlier repair made it.
+  claim every repair in result { not spoils_harmony(song, repair.tune, round) }
+  claim every i, repair in result {
+    not spoils_harmony(if i == 0 { song } else { result[i - 1].tune }, repair.tune, round)
   }
 
   // Each is allowed, and no other allowed change would have done better.
