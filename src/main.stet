@@ -125,7 +125,7 @@ fn save_sound(song: Tune, round: Round, out: Path) -> Text {
 spec fn is_outcome(options: Options, song: Tune, repaired: Tune, round: Round) -> Bool {
   choose_round(song, spacings.ranked(song, options.groups), options) returns chosen
     and round == chosen
-    and repaired == repairs.applied(song, repairs.suggest(song, round, options.changes))
+    and repaired == repairs.applied(song, repairs.suggest(song, round, options.changes).made)
 }
 
 fn run(options: Options) {
@@ -147,9 +147,9 @@ fn run(options: Options) {
       and any read_tune(_, _) returned song { rated == song }
   }
 
-  claim before report.changes(written, round, made, _) {
-    made == repairs.suggest(written, round, options.changes)
-      and is_outcome(options, written, repairs.applied(written, made), round)
+  claim before report.changes(written, round, suggested) {
+    suggested == repairs.suggest(written, round, options.changes)
+      and is_outcome(options, written, repairs.applied(written, suggested.made), round)
       and any read_tune(_, _) returned song { written == song }
   }
 
@@ -168,14 +168,14 @@ fn run(options: Options) {
 
   ratings = spacings.ranked(song, options.groups)
   round = choose_round(song, ratings, options)
-  made = repairs.suggest(song, round, options.changes)
-  repaired = repairs.applied(song, made)
+  suggested = repairs.suggest(song, round, options.changes)
+  repaired = repairs.applied(song, suggested.made)
   saved = save_sound(repaired, round, out)
 
   sections = [
     report.summary(song),
     report.ranking(song, ratings, round),
-    report.changes(song, round, made, options.changes),
+    report.changes(song, round, suggested),
     report.clash_list(repaired, round, clashes.find(repaired, round)),
     report.verdict(spacings.blend(score.timeline(repaired), round)) + saved,
   ]

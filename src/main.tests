@@ -76,14 +76,15 @@ test "the report says why nothing was changed" with scenarios {
     )
     expect run_command("- -g 2 -c 0", input: "C4 D4").stdout.contains("No changes were tried.")
     expect run_command("- -g 2", input: "C4! D4!").stdout.contains("No small change")
+    expect run_command("- -g 2", input: "C4 D4").stdout.contains("The only small changes that help")
   })
 }
 
 test "the sound is of the repaired tune" with scenarios {
   with_tool(() => {
-    _ = run_command("- -g 2 -s 2", input: "tempo: 1000\nC4 E4! E4 F4")
-    _ = run_command("- -g 2 -s 2 -c 0 -o mended.wav", input: "tempo: 1000\nC4 E4! E4 E4")
-    _ = run_command("- -g 2 -s 2 -c 0 -o written.wav", input: "tempo: 1000\nC4 E4! E4 F4")
+    _ = run_command("- -g 2 -s 3", input: "tempo: 1000\nC4:2 E4! E4:2 F4")
+    _ = run_command("- -g 2 -s 3 -c 0 -o mended.wav", input: "tempo: 1000\nC4:2 E4! E4:2 E4")
+    _ = run_command("- -g 2 -s 3 -c 0 -o written.wav", input: "tempo: 1000\nC4:2 E4! E4:2 F4")
     expect read_file_bytes("round.wav") is some(sound)
       and read_file_bytes("mended.wav") == sound
       and read_file_bytes("written.wav") is some(written)
@@ -142,9 +143,9 @@ test "a crash never leaves half a WAV" with scenarios {
   with_tool(() => check_all_or_nothing("- -g 2", input: "tempo: 1000\nC4 E4:1/8"))
 }
 
-test "a tune that's repaired into unison isn't called a round" with scenarios {
+test "a tune that's still in unison after its repairs isn't called a round" with scenarios {
   with_tool(() => {
-    expect run_command("- -g 2", input: "C4 D4").stdout
+    expect run_command("- -g 2 -s 4", input: "D4 C4 G4 C4 | D4 D4 C4 C4").stdout
       .contains("No clashes remain.\n\nIt's hardly a round")
   })
 }

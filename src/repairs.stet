@@ -1,7 +1,8 @@
 // Finds a few changes of pitch that lower the clash score.
 //
 // A change is made to the tune itself, and the whole round is scored again. So every group sings
-// it, and a note that mends one clash is charged for any that it starts elsewhere.
+// it, and a note that mends one clash is charged for any that it starts elsewhere. Unison never
+// clashes, so the score alone would favor changes that ruin the round. Those are skipped.
 import ./score { Round }
 import ./spacings
 import ./tune { Note, Pitch, Tune }
@@ -11,6 +12,11 @@ const max_move = 4  // In semitones, which is a major third.
 // `note` is the index of the note that changed. `tune` and `score` are as they stand after this
 // repair and all the earlier ones.
 pub data Repair { note: Size, tune: Tune, score: Int }
+
+// Why no more repairs were made.
+pub type Stop = at_limit | nothing_helps | only_unison_helps
+
+pub data Suggestions { made: List<Repair>, stop: Stop }
 
 // Rests stay rests, notes stay notes, and all of them keep their lengths and places in the bar.
 pub spec fn has_same_rhythm(before: Tune, after: Tune) -> Bool {
@@ -99,7 +105,8 @@ pub fn with_pitch(take song: Tune, at: Size, pitch: Pitch) -> Tune {
   song
 }
 
-// The score after giving a note this pitch is at least `floor`, or else that change isn't allowed.
+// The score after giving a note this pitch is at least `floor`, or else that change isn't allowed
+// or is skipped.
 pub spec fn is_no_better(
   original: Tune,
   current: Tune,
@@ -110,9 +117,10 @@ pub spec fn is_no_better(
 ) -> Bool {
   not is_allowed(original, current, at, pitch)
     or score.of(with_pitch(current, at, pitch), round) >= floor
+    or spoils_harmony(current, with_pitch(current, at, pitch), round)
 }
 
-// No allowed change to any of the first `count` notes scores below `floor`.
+// No allowed change to any of the first `count` notes scores below `floor`, unless it's skipped.
 pub spec fn none_below(
   original: Tune,
   current: Tune,
@@ -125,25 +133,51 @@ pub spec fn none_below(
   }
 }
 
-// The single change that lowers the score most. The smallest move wins a tie, and then the earliest
-// note.
-fn best_repair(original: Tune, current: Tune, round: Round) -> Repair? {
+// This change is allowed and would lower the score, whether or not it's skipped.
+pub spec fn helps(original: Tune, current: Tune, round: Round, at: Size, pitch: Pitch) -> Bool {
+  is_allowed(original, current, at, pitch)
+    and score.of(with_pitch(current, at, pitch), round) < score.of(current, round)
+}
+
+pub spec fn none_helps(original: Tune, current: Tune, round: Round, count: Size) -> Bool {
+  every at in 0..count {
+    every pitch: Pitch { not helps(original, current, round, at, pitch) }
+  }
+}
+
+// No change is left to make, and `stop` says whether that's only because of those that are skipped.
+pub spec fn is_stuck(original: Tune, current: Tune, round: Round, stop: Stop) -> Bool {
+  stop is not :at_limit
+    and none_below(original, current, round, original.notes.size, score.of(current, round))
+    and (stop is :nothing_helps) == none_helps(original, current, round, original.notes.size)
+}
+
+fn has_harmony(song: Tune, round: Round) -> Bool {
+  claim result == spacings.makes_harmony(score.timeline(song), round)
+
+  not spacings.blend(score.timeline(song), round).is_thin()
+}
+
+type Search = found(Repair) | stuck(Stop)
+
+// The single change that lowers the score most, of those that don't spoil the harmony. The smallest
+// move wins a tie, and then the earliest note.
+fn best_repair(original: Tune, current: Tune, round: Round) -> Search {
   require current.notes.size == original.notes.size
-  claim if result is some(repair) { is_step(original, current, repair, round) }
-  claim none_below(
-    original,
-    current,
-    round,
-    current.notes.size,
-    result?.score else score.of(current, round),
-  )
+  claim if result is :found(repair) {
+    is_step(original, current, repair, round)
+      and none_below(original, current, round, current.notes.size, repair.score)
+  }
+
+  claim if result is :stuck(stop) { is_stuck(original, current, round, stop) }
 
   pitches = palette(original)
-  var best: Repair? = none
+  had_harmony = has_harmony(current, round)
+  var best = Search.stuck(:nothing_helps)
   var to_beat = score.of(current, round), best_move = 0
   for at in 0..current.notes.size {
     for tried, pitch in pitches {
-      invariant if best is some(repair) {
+      invariant if best is :found(repair) {
         is_step(original, current, repair, round) and repair.score == to_beat
       } else {
         best_move == 0 and to_beat == score.of(current, round)
@@ -154,11 +188,28 @@ fn best_repair(original: Tune, current: Tune, round: Round) -> Repair? {
         is_no_better(original, current, round, at, earlier, to_beat)
       }
 
+      invariant if best is :stuck(stop) {
+        match stop {
+          :nothing_helps => none_helps(original, current, round, at)
+            and every earlier in pitches[..tried] {
+              not helps(original, current, round, at, earlier)
+            }
+          :only_unison_helps => not none_helps(original, current, round, current.notes.size)
+          :at_limit => false
+        }
+      }
+
       move = allowed_move(original, current, at, pitch) else continue
       changed = with_pitch(current, at, pitch)
       new_score = score.of(changed, round)
       if new_score < to_beat or (new_score == to_beat and move < best_move) {
-        best = Repair { note: at, tune: changed, score: new_score }
+        // This costs as much as the score, so it's only asked of a change that would take the lead.
+        if had_harmony and not has_harmony(changed, round) {
+          if best is :stuck(_) { best = :stuck(:only_unison_helps) }
+          continue
+        }
+
+        best = :found(Repair { note: at, tune: changed, score: new_score })
         to_beat = new_score
         best_move = move
       }
@@ -180,6 +231,7 @@ spec fn is_step(original: Tune, current: Tune, repair: Repair, round: Round) -> 
     and is_allowed_repair(original, current, repair)
     and repair.score == score.of(repair.tune, round)
     and repair.score < score.of(current, round)
+    and not spoils_harmony(current, repair.tune, round)
 }
 
 // The tune after these repairs.
@@ -190,55 +242,64 @@ pub fn applied(song: Tune, repairs: [Repair]) -> Tune {
 }
 
 // Makes the best change that it can, again and again, until none helps or there are enough.
-pub fn suggest(song: Tune, round: Round, max_changes: Size) -> List<Repair> {
-  claim result.size <= max_changes
-  claim every repair in result { has_same_rhythm(song, repair.tune) }
-  claim every repair in result { keeps_locked_notes(song, repair.tune) }
+pub fn suggest(song: Tune, round: Round, max_changes: Size) -> Suggestions {
+  claim result.made.size <= max_changes
+  claim every repair in result.made { has_same_rhythm(song, repair.tune) }
+  claim every repair in result.made { keeps_locked_notes(song, repair.tune) }
 
   // Each repair changes one note, reports its true score, and lowers the score.
-  claim every i, repair in result {
-    before = if i == 0 { song } else { result[i - 1].tune }
+  claim every i, repair in result.made {
+    before = if i == 0 { song } else { result.made[i - 1].tune }
     changes_only(before, repair.tune, repair.note)
       and repair.score == score.of(repair.tune, round)
       and repair.score < score.of(before, round)
   }
 
   // Real harmony is never lost, whether the tune was written with it or an earlier repair made it.
-  claim every repair in result { not spoils_harmony(song, repair.tune, round) }
-  claim every i, repair in result {
-    not spoils_harmony(if i == 0 { song } else { result[i - 1].tune }, repair.tune, round)
+  claim every repair in result.made { not spoils_harmony(song, repair.tune, round) }
+  claim every i, repair in result.made {
+    not spoils_harmony(if i == 0 { song } else { result.made[i - 1].tune }, repair.tune, round)
   }
 
-  // Each is allowed, and no other allowed change would have done better.
-  claim every i, repair in result {
-    before = if i == 0 { song } else { result[i - 1].tune }
+  // Each is allowed, and no other allowed change would have done better without spoiling the
+  // harmony.
+  claim every i, repair in result.made {
+    before = if i == 0 { song } else { result.made[i - 1].tune }
     is_allowed_repair(song, before, repair)
       and none_below(song, before, round, song.notes.size, repair.score)
   }
 
-  claim every i, repair in result {
-    every earlier in result[..i] { earlier.note != repair.note }
+  claim every i, repair in result.made {
+    every earlier in result.made[..i] { earlier.note != repair.note }
   }
 
   // However many repairs there are, no note ends up far from what was written.
-  claim every repair in result { stays_close(song, repair.tune) }
+  claim every repair in result.made { stays_close(song, repair.tune) }
 
-  // It only stops short when no allowed change would help.
-  claim if result.size < max_changes {
-    last = applied(song, result)
-    none_below(song, last, round, song.notes.size, score.of(last, round))
+  // It only stops short when every allowed change that would help is skipped, and it says why.
+  claim (result.stop is :at_limit) == (result.made.size == max_changes)
+  claim if result.made.size < max_changes {
+    is_stuck(song, applied(song, result.made), round, result.stop)
   }
 
   var repairs = List<Repair>()
   while repairs.size < max_changes {
+    invariant every i, made in repairs {
+      before = if i == 0 { song } else { repairs[i - 1].tune }
+      is_allowed_repair(song, before, made)
+        and none_below(song, before, round, song.notes.size, made.score)
+    }
+
     invariant every made in repairs {
       made.note < song.notes.size
         and applied(song, repairs).notes.get(made.note) != song.notes[made.note]
     }
 
-    repair = best_repair(song, applied(song, repairs), round) else break
-    repairs.push(repair)
+    match best_repair(song, applied(song, repairs), round) {
+      :found(repair) => repairs.push(repair)
+      :stuck(stop) => return Suggestions { made: repairs, stop }
+    }
   }
 
-  repairs
+  Suggestions { made: repairs, stop: :at_limit }
 }

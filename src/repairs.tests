@@ -3,30 +3,30 @@ import ./samples { Sample, Sound }
 
 // Each repair as "index:new pitch".
 fn changes(text: Str, spacing: score.Spacing, max_changes: Size = 9) -> List<Text> {
-  suggest(notation.parse(text), Round { groups: 2, spacing }, max_changes)
+  suggest(notation.parse(text), Round { groups: 2, spacing }, max_changes).made
     .map(repair => "{repair.note}:{repair.tune.notes[repair.note].name()}")
 }
 
 test "a tune with no clashes is left alone" { expect changes("C4 E4 G4 E4", 1) == [] }
 
 test "the smallest move wins a tie, and a lock sends the repair to the other note" {
-  expect changes("C4 E4 E4 F4", 2) == ["1:F4"]
-  expect changes("C4 E4! E4 F4", 2) == ["3:E4"]
-  expect changes("C4 E4! E4 F4!", 2) == []
+  expect changes("C4:2 E4 E4:2 F4", 3) == ["1:F4"]
+  expect changes("C4:2 E4! E4:2 F4", 3) == ["3:E4"]
+  expect changes("C4:2 E4! E4:2 F4!", 3) == []
 }
 
 test "a change that mends one voice and hurts another isn't made" {
   // The free E clashes with the D before it. As a D it would clash with the E after it, on a
-  // stronger beat, and as a C with that D still.
-  expect changes("E4! r D4! E4 | E4! r C4! r", 1) == []
-  expect changes("E4! r D4! E4 | r r C4! r", 1) == ["3:D4"]
+  // stronger beat, and as a C with that D still. The last bar keeps the round in harmony.
+  expect changes("E4! r D4! E4 | E4! r C4! r | C4! E4! C4! r", 1) == []
+  expect changes("E4! r D4! E4 | r r C4! r | C4! E4! C4! r", 1) == ["3:D4"]
 }
 
 test "a clash at the wrap is repaired" { expect changes("C4:4! | G4:4! | B4:4", 4) == ["2:G4"] }
 
 test "a note moves no further than a major third" {
   expect changes("C4! F#4 C#5! r", 1) == []
-  expect changes("C4! F#4 A4! r", 1) == ["1:A4"]
+  expect changes("C4! F#4 A4! r | C4! A4! C4! r", 1) == ["1:A4"]
 }
 
 test "a move of exactly a major third is allowed, and a fourth isn't" {
@@ -35,9 +35,22 @@ test "a move of exactly a major third is allowed, and a fourth isn't" {
 }
 
 test "the worst clash is repaired first, and the limit is kept" {
-  expect changes("C4! r D4! r | D4 r E4 r", 4) == ["4:C4", "6:D4"]
-  expect changes("C4! r D4! r | D4 r E4 r", 4, 1) == ["4:C4"]
-  expect changes("C4! r D4! r | D4 r E4 r", 4, 0) == []
+  text = "C4! r D4! C4:5! | D4 r E4 E4:5!"
+  expect changes(text, 8) == ["4:C4", "6:D4"]
+  expect changes(text, 8, 1) == ["4:C4"]
+  expect changes(text, 8, 0) == []
+}
+
+test "a change that would leave the groups mostly in unison is passed over" {
+  // Making the first note a D removes the same clash with a smaller move.
+  expect changes("C4 F4 G4 D4 C4 G4 D4 C4", 3) == ["3:F4"]
+}
+
+test "nothing is skipped while the round is mostly unison, but harmony that's gained is kept" {
+  expect changes("D4 C4 G4 C4 | D4 D4 C4 C4", 4) == ["1:D4"]
+
+  // Half of this is in unison until the first change. Making the other D a C would go back to that.
+  expect changes("C4 C4 D4 D4 | E4 E4", 1) == ["3:C4", "2:E4"]
 }
 
 fn sound_of(note: tune.Note) -> Sound {
@@ -45,42 +58,52 @@ fn sound_of(note: tune.Note) -> Sound {
     else panic("not a sample's pitch")
 }
 
-// The score, the size of the move and the note's index, for each change that's allowed.
-fn allowed_changes(original: Sample, current: Sample) -> List<(Int, Int, Int)> {
-  var found = List<(Int, Int, Int)>()
+fn is_mostly_unison(sample: Sample) -> Bool {
+  heard = sample.listen(sample.spacing)
+  2 * heard.in_unison >= heard.together
+}
+
+// `rank` is the new score, the size of the move and the note's index.
+data Change { rank: (Int, Int, Int), is_skipped: Bool }
+
+fn helpful_changes(original: Sample, current: Sample) -> List<Change> {
+  var found = List<Change>()
   for at, note in original.notes {
     key = note.sound.key else continue
     if note.is_locked or current.notes[at] != note { continue }
     for other in original.notes {
       if other.sound.key is some(other_key) and (other_key - key).abs() <= 4 {
-        new_score = current.with_sound(at, other.sound).model_score()
-        found.push((new_score, (other_key - key).abs(), at))
+        changed = current.with_sound(at, other.sound)
+        found.push(Change {
+          rank: (changed.model_score(), (other_key - key).abs(), at),
+          is_skipped: is_mostly_unison(changed) and not is_mostly_unison(current),
+        })
       }
     }
   }
 
-  found
+  to_beat = current.model_score()
+  found.filter(change => change.rank.0 < to_beat)
 }
 
 test "each repair is the best that the model can find, until none helps" (sample: Sample) {
   var current = sample
-  for repair in suggest(sample.tune(), sample.round(), 99) {
+  suggested = suggest(sample.tune(), sample.round(), 99)
+  for repair in suggested.made {
     sound = sound_of(repair.tune.notes[repair.note])
     (some(from), some(to)) = (sample.notes[repair.note].sound.key, sound.key) else panic("a rest")
     expect repair.score < current.model_score()
 
     // Among equal scores, the smallest move wins, and then the earliest note.
-    expect allowed_changes(sample, current).min()
+    choices = helpful_changes(sample, current).filter(change => not change.is_skipped)
+    expect choices.map(change => change.rank).min()
       == (repair.score, (to - from).abs(), Int(repair.note))
     expect not sample.notes[repair.note].is_locked
     current = current.with_sound(repair.note, sound)
     expect repair.tune == current.tune() and repair.score == current.model_score()
   }
 
-  expect allowed_changes(sample, current).all(change => change.0 >= current.model_score())
-}
-
-test "a change that would leave the groups mostly in unison is passed over" {
-  // Making the first note a D removes the same clash with a smaller move.
-  expect changes("C4 F4 G4 D4 C4 G4 D4 C4", 3) == ["3:F4"]
+  left = helpful_changes(sample, current)
+  expect left.all(change => change.is_skipped)
+  expect suggested.stop == if left.is_empty() { :nothing_helps } else { :only_unison_helps }
 }

@@ -2,7 +2,7 @@
 import unicode
 import ./clashes { Clash, Place }
 import ./notation
-import ./repairs { Repair }
+import ./repairs { Stop, Suggestions }
 import ./score { Round }
 import ./spacings { Blend, Rating }
 import ./tune { Meter, Tune, ticks_per_beat }
@@ -94,11 +94,17 @@ fn position(meter: Meter, tick: Int) -> Text {
   "bar {(tick - meter.pickup) / meter.bar_ticks() + 1} beat {beat}"
 }
 
-pub fn changes(song: Tune, round: Round, made: [Repair], max_changes: Size) -> Text {
+table why_unchanged(stop: Stop) -> Str {
+  :at_limit          => "No changes were tried."
+  :nothing_helps     => "No small change to an unlocked note helps."
+  :only_unison_helps => "The only small changes that help would leave the groups mostly in unison."
+}
+
+pub fn changes(song: Tune, round: Round, suggested: Suggestions) -> Text {
+  Suggestions { made, stop } = suggested
   var before = score.of(song, round)
   if before == 0 { return "No changes are needed.\n" }
-  if max_changes == 0 { return "No changes were tried.\n" }
-  if made.is_empty() { return "No small change to an unlocked note helps.\n" }
+  if made.is_empty() { return "{why_unchanged(stop)}\n" }
 
   var rows: List<List<Text>> = [["  Where", "Change", "Clash score"]]
   for repair in made {
@@ -112,7 +118,7 @@ pub fn changes(song: Tune, round: Round, made: [Repair], max_changes: Size) -> T
   }
 
   var text = "Suggested changes, for every group to sing:\n{unicode.format_table(rows, [])}"
-  if made.size == max_changes and before > 0 { text += "More may help: raise --changes to see.\n" }
+  if stop is :at_limit and before > 0 { text += "More may help: raise --changes to see.\n" }
   "{text}\nThe tune with those changes:\n{notation.write(repairs.applied(song, made))}"
 }
 
@@ -153,7 +159,6 @@ pub fn clash_list(song: Tune, round: Round, found: [Clash]) -> Text {
   text
 }
 
-// Repairs can remove clashes by making unisons, so this looks at the blend again.
 pub fn verdict(blend: Blend) -> Text {
   if blend.together == 0 { return "It isn't a round: the groups never sing together.\n" }
   if blend.is_thin() {
