@@ -198,3 +198,117 @@ test "a tune is left alone if the only changes that help lead to unison" with sc
       == CommandResult { stdout: "{expected}\n" }
   })
 }
+
+test "a rough round gets a verdict as written, and another with the changes" with scenarios {
+  with_tool(() => {
+    expected = """
+      The tune has 8 notes and lasts 8 beats, 4 to a bar.
+
+      Entry spacings for 3 groups, best first:
+        Spacing  Clash score  Clashing  Unison
+        3 beats          564       20%     37%
+        2 beats         1224       50%     25%
+        1 beat          1524       54%     20%
+
+      Best: a new group every 3 beats.
+
+      Suggested changes, for every group to sing:
+        Where         Change    Clash score
+        bar 1 beat 3  E4 to C4  564 to 384
+
+      The tune with those changes:
+      beats: 4
+      tempo: 100
+      C4 F4 C4 F4 | F4 G4 F4 G4 |
+
+      3 clashes remain, for a score of 384:
+        Score  Groups   Group ahead       Group behind      Clash
+          240  1+2 2+3  G4, bar 2 beat 4  F4, bar 2 beat 1  major second for 1 beat
+           72  1+3      F4, bar 1 beat 4  G4, bar 2 beat 2  major second for 1 beat  (wrap)
+           72  1+3      G4, bar 2 beat 4  F4, bar 1 beat 2  major second for 1 beat
+      (wrap): the group ahead has started the tune again.
+
+      As written, it makes a rough round: two groups clash 20% of the time.
+      With the changes, it makes a rough round: two groups clash 16% of the time.
+      Saved round.wav: 14 seconds, with group 1 on the left and group 3 on the right.
+      """
+    expect run_command("- -g 3", input: "C4 F4 E4 F4 | F4 G4 F4 G4 |\n")
+      == CommandResult { stdout: "{expected}\n" }
+  })
+}
+
+test "a repair keeps the harmony, and both verdicts say so" with scenarios {
+  with_tool(() => {
+    expected = """
+      The tune has 8 notes and lasts 8 beats, 4 to a bar.
+
+      Entry spacings for 2 groups, best first:
+        Spacing          Clash score  Clashing  Unison
+        3 beats                  120       12%     37%
+        5 beats                  120       12%     37%
+        2 beats                  240       25%      0%
+        6 beats                  240       25%      0%
+        4 beats (1 bar)          288       50%     25%
+        1 beat                   312       37%     12%
+        7 beats                  312       37%     12%
+
+      Best: a new group every 3 beats.
+      Whole bars are easier to cue, and the best of those is 4 beats (1 bar).
+
+      Suggested changes, for every group to sing:
+        Where         Change    Clash score
+        bar 1 beat 4  D4 to F4  120 to 0
+
+      The tune with those changes:
+      beats: 4
+      tempo: 100
+      C4 F4 G4 F4 | C4 G4 D4 C4 |
+
+      No clashes remain.
+
+      As written, it makes a round: two groups clash 12% of the time, which passes by easily.
+      With the changes, it makes a round, with no clashes at all!
+      Saved round.wav: 12 seconds, with group 1 on the left and group 2 on the right.
+      """
+    expect run_command("- -g 2", input: "C4 F4 G4 D4 C4 G4 D4 C4\n")
+      == CommandResult { stdout: "{expected}\n" }
+  })
+}
+
+test "both verdicts are at the spacing that was asked for" with scenarios {
+  with_tool(() => {
+    expected = """
+      The tune has 8 notes and lasts 8 beats, 4 to a bar.
+
+      Entry spacings for 2 groups, best first:
+        Spacing          Clash score  Clashing  Unison
+        3 beats                  360       37%     37%
+        5 beats                  360       37%     37%
+        2 beats                  384       50%     25%
+        6 beats                  384       50%     25%
+        1 beat                   456       50%     25%
+        7 beats                  456       50%     25%
+        4 beats (1 bar)          144       25%     50%  mostly unison
+
+      Best: a new group every 3 beats.
+      Using 4 beats (1 bar), as you asked.
+
+      Suggested changes, for every group to sing:
+        Where         Change    Clash score
+        bar 1 beat 2  C4 to D4  144 to 0
+
+      The tune with those changes:
+      beats: 4
+      tempo: 100
+      D4 D4 G4 C4 | D4 D4 C4 C4 |
+
+      No clashes remain.
+
+      As written, it's hardly a round: the groups are mostly in unison.
+      With the changes, it's hardly a round: the groups are mostly in unison.
+      Saved round.wav: 13 seconds, with group 1 on the left and group 2 on the right.
+      """
+    expect run_command("- -g 2 -s 4", input: "D4 C4 G4 C4 | D4 D4 C4 C4 |\n")
+      == CommandResult { stdout: "{expected}\n" }
+  })
+}
