@@ -2,6 +2,7 @@
 import server/scenarios {
   CommandResult, check_all_or_nothing, read_file, read_file_bytes, run_command, write_file,
 }
+import ./samples { Sample }
 
 const whole_report: [u8] = embed "../test/whole_report.txt"
 const scale = "tempo: 1000\nC4! D4 E4 F4 | G4 F4 E4:3/2 r:0.5  # up and down\n"
@@ -310,5 +311,34 @@ test "both verdicts are at the spacing that was asked for" with scenarios {
       """
     expect run_command("- -g 2 -s 4", input: "D4 C4 G4 C4 | D4 D4 C4 C4 |\n")
       == CommandResult { stdout: "{expected}\n" }
+  })
+}
+
+// The lines of a report's last paragraph, apart from the one about the WAV.
+fn verdicts_of(arguments: Str, text: Str) -> List<Text> {
+  printed = run_command(arguments, input: text).stdout
+  ending = printed.split_text("\n\n").last() else panic("no report")
+  ending.lines().filter(line => not line.starts_with("Saved ")).map(line => "{line}")
+}
+
+test "each verdict is the one that its tune gets with --changes 0" (sample: Sample) with scenarios {
+  with_tool(() => {
+    text = "tempo: 1000\n{sample.text()}"
+    ratings = spacings.ranked(sample.tune(), sample.groups)
+    best = ratings.first() else return
+    is_chosen = sample.spacing <= ratings.size
+    round = if is_chosen { sample.round() } else { best.round }
+    arguments = "- -g {round.groups}{if is_chosen { " -s {round.spacing}" } else { "" }}"
+
+    [mine] = verdicts_of("{arguments} -c 0", text) else panic("not one verdict")
+    last = repairs.suggest(notation.parse(text), round, 3).made.last() else {
+      expect verdicts_of(arguments, text) == [mine]
+      return
+    }
+
+    [theirs] = verdicts_of("- -g {round.groups} -s {round.spacing} -c 0", notation.write(last.tune))
+      else panic("not one verdict")
+    expect verdicts_of(arguments, text)
+      == ["As written, i{mine[1..]}", "With the changes, i{theirs[1..]}"]
   })
 }
