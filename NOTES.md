@@ -19,6 +19,7 @@
 6. No spacing that makes real harmony has a lower score than the one I'm told is best.
 7. None of my tunes is ever overwritten.
 8. A suggested change never turns real harmony into mostly unison.
+9. The "As written" verdict is the one that I'd get with `--changes 0`.
 
 ## Other rules that a user would notice
 - A spacing is "mostly unison" if pairs of groups are on the same note, or its octave, for at least half of the time that they both sing. One where they never sing together ranks with those.
@@ -31,7 +32,7 @@
 - A note is repaired at most once. Among equal repairs, the smallest move wins, and then the earliest note.
 - If no change is made, and a skipped one would have lowered the score, the report says that the only small changes that help would leave the groups mostly in unison. It doesn't mention skipped changes otherwise.
 - A clash is listed once for all the pairs of groups that are equally far apart, at the place where it begins.
-- The verdict is on the repaired tune. It's "a round" if pairs clash for at most 15% of the time that they both sing, and "a rough round" above that, unless it's mostly unison.
+- A verdict is "a round" if pairs clash for at most 15% of the time that they both sing, and "a rough round" above that, unless it's mostly unison.
 - Percentages are rounded down, so a rough round that clashes for less than 16% is said to clash "just over 15%".
 - In the WAV, each group sings the repaired tune twice. The tempo is rounded to a whole number of samples for each 24th of a beat.
 - Octaves run from 0 to 8, a bar has 1 to 64 beats, the tempo is 10 to 1,000, and a note lasts up to 1,000 beats, in whole 24ths. A round that's too long for a WAV, about 6.7 hours, is refused.

@@ -153,10 +153,19 @@ fn run(options: Options) {
       and any read_tune(_, _) returned song { written == song }
   }
 
-  // The verdict is on the same tune and round as the list of clashes.
-  claim before report.verdict(blend) {
-    any report.clash_list(listed, round, _) returned _ {
-      spacings.is_blend_of(score.timeline(listed), round, blend)
+  // The first verdict is on the tune as it was read, whatever is suggested. There's a second just
+  // when something is, and it's on the repaired tune. Both are on the round that was chosen.
+  claim before report.verdicts(as_written, with_changes) {
+    any report.changes(written, round, suggested) returned _ {
+      spacings.is_blend_of(score.timeline(written), round, as_written)
+        and (with_changes is none) == suggested.made.is_empty()
+        and if with_changes is some(blend) {
+          spacings.is_blend_of(
+            score.timeline(repairs.applied(written, suggested.made)),
+            round,
+            blend,
+          )
+        }
     }
   }
 
@@ -172,12 +181,14 @@ fn run(options: Options) {
   repaired = repairs.applied(song, suggested.made)
   saved = save_sound(repaired, round, out)
 
+  as_written = spacings.blend(score.timeline(song), round)
+  with_changes = suggested.made.last().map(last => spacings.blend(score.timeline(last.tune), round))
   sections = [
     report.summary(song),
     report.ranking(song, ratings, round),
     report.changes(song, round, suggested),
     report.clash_list(repaired, round, clashes.find(repaired, round)),
-    report.verdict(spacings.blend(score.timeline(repaired), round)) + saved,
+    report.verdicts(as_written, with_changes) + saved,
   ]
   io.with_stdout(add => add(sections.join("\n"))) catch e {
     fail Failure.write_failed("the report is incomplete: {e}")

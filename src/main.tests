@@ -146,8 +146,9 @@ test "a crash never leaves half a WAV" with scenarios {
 
 test "a tune that's still in unison after its repairs isn't called a round" with scenarios {
   with_tool(() => {
-    expect run_command("- -g 2 -s 4", input: "D4 C4 G4 C4 | D4 D4 C4 C4").stdout
-      .contains("No clashes remain.\n\nIt's hardly a round")
+    printed = run_command("- -g 2 -s 4", input: "D4 C4 G4 C4 | D4 D4 C4 C4").stdout
+    expect printed.contains("No clashes remain.\n\n")
+    expect printed.contains("\nWith the changes, it's hardly a round")
   })
 }
 

@@ -159,7 +159,7 @@ pub fn clash_list(song: Tune, round: Round, found: [Clash]) -> Text {
   text
 }
 
-pub fn verdict(blend: Blend) -> Text {
+fn verdict(blend: Blend) -> Text {
   if blend.together == 0 { return "It isn't a round: the groups never sing together.\n" }
   if blend.is_thin() {
     return "It's hardly a round: the groups are mostly in unison.\n"
@@ -176,6 +176,14 @@ pub fn verdict(blend: Blend) -> Text {
   is_just_over = 100 * blend.clashing / blend.together == max_passing_percent
   "It makes a rough round: two groups clash {if is_just_over { "just over " } else { "" }}{share}.\n"
 }
+
+// `repaired` is none if no change was suggested.
+pub fn verdicts(written: Blend, repaired: Blend?) -> Text {
+  changed = repaired else return verdict(written)
+  "As written, {uncapitalized(verdict(written))}With the changes, {uncapitalized(verdict(changed))}"
+}
+
+fn uncapitalized(sentence: Str) -> Text { "{sentence[..1].lower_ascii()}{sentence[1..]}" }
 
 test "the verdict turns at 15%" {
   expect verdict(Blend { together: 100, clashing: 15 }).starts_with("It makes a round:")
