@@ -343,3 +343,14 @@ test "each verdict is the one that its tune gets with --changes 0" (sample: Samp
       == ["As written, i{mine[1..]}", "With the changes, i{theirs[1..]}"]
   })
 }
+
+test "a sharp before its letter is refused, and nothing is saved" with scenarios {
+  with_tool(() => {
+    advice = "write a sharp after its letter, as in F#4, or put a space after # to begin a comment"
+    expect run_command("- -g 2", input: "D4 E4 G4 A4 | #F4 G4 A4 D4 |\nD4 A4 D4:2 |\n")
+      == refusal(1, "line 1, at #F4: {advice}")
+    write_file("tune.txt", "D4 E4 G4 A4 |\nD4 A4 D4:2 |#c5:2! D5:2 |\n")
+    expect run_command("tune.txt -g 2") == refusal(1, "line 2, at #c5:2!: {advice}")
+    expect read_file_bytes("round.wav") is none
+  })
+}
