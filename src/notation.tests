@@ -41,6 +41,30 @@ test "a comment hides its own line and no more, however lines end" (sample: Samp
   expect parse(lines.join(comment)) == sample.tune()
 }
 
+test "a sharp before its letter is a mistake wherever a comment could begin" (pitch: Pitch) {
+  word = "#{pitch.letter.name}{pitch.octave}{each("", ":2!")}"
+  before = each("", "tempo: 90 ", "C4 ", "r\t", "C4:4|", "C4:4 | C4:3 | ")
+  _ = parse("# A tune\n{before}{word}{each("", "|", " D4 # more")}\nE4") catch Mistake(mistake) {
+    expect mistake.line == 2 and mistake.word == word
+    return
+  }
+
+  panic("{word} was taken for a comment")
+}
+
+test "a comment may begin with anything but a note's letter and a digit" {
+  for first in ' '..='~' {
+    for second in ' '..='~' {
+      text = "C4 #{first}{second} D4 #F4\nE4"
+      if "abcdefgABCDEFG".contains("{first}") and "0123456789".contains("{second}") {
+        expect parse(text) fails Mistake { line: 1, .. }
+      } else {
+        expect keys(text) == [60, 64]
+      }
+    }
+  }
+}
+
 test "a mistake names its line, however lines end" {
   line_end = line_ends[each(0..line_ends.size)]
   expect parse("C4{line_end}{line_end}H4") fails Mistake { line: 3, word: "H4", .. }
