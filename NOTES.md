@@ -4,7 +4,6 @@
 - **Which spacings are "every entry spacing"?** Taken as every whole number of beats that brings the last group in before the first has finished, with the same gap between each group and the next.
 - **Does unison "harmonize"?** It never clashes, so a tune that repeats itself would win by not being a round at all. Taken as no: a spacing that is mostly unison is scored and listed, but ranks below all the others.
 - **How much must the groups overlap?** Taken as any amount. Rests never clash, so for two groups `C4 D4 E4 F4 | G4 r:3 | r:4` is best at 4 beats, where they sing together for one beat in twelve. Spacings could be ranked by their score for each beat of overlap.
-- **Is `#F4` a comment or a misspelled `F#4`?** Taken as a comment, so the rest of its line is ignored without a warning. It could be refused, and then a comment would need a space after its `#`.
 - **Must a tune end on a whole bar?** Taken as no. So a last bar that's too long, with no closing bar line, only gets a warning. It could be refused.
 - **Is a fourth a clash?** Strict counterpoint says so, but campfire rounds are full of them. Taken as no.
 - **Are spacings compared before or after repair?** Before. Only the chosen spacing is repaired.
@@ -27,6 +26,7 @@
 - Each singer feels the beat from their own place in the tune. If two groups' bar lines differ, a clash takes the stronger weight.
 - Bars of 6, 9, 12 and so on have a weight of 3 on every third beat. Other even bars of 4 or more have it halfway.
 - A comment runs from a word that begins with `#` to the end of its line. Any of Unicode's line ends will do, including a bare carriage return.
+- Where a comment would begin, a `#` that's followed at once by a letter from A to G, in either case, and then a digit is a mistake, even on a line of settings. All else is a comment, including `#Bb3`, `#F#4` and a `#F4` further on in one.
 - A tune that isn't a whole number of bars starts again at once, with a warning. No rest is added.
 - A last bar that's too long is refused if a bar line closes it, unless it's tied over and leaves just the room for the pickup. With no closing bar line, it only gets that warning.
 - A note is repaired at most once. Among equal repairs, the smallest move wins, and then the earliest note.

@@ -5,6 +5,7 @@ import ./tune {
 
 pub table Problem | advice: Str {
   bad_pitch       | "expected a note such as C4, F#4 or Bb3, or r for a rest"
+  sharp_first     | "write a sharp after its letter, as in F#4, or put a space after # to begin a comment"
   bad_length      | "expected a length above 0 and up to 1000 beats, such as 2, 1.5 or 1/3"
   too_fine        | "a length has to be a whole number of 24ths of a beat"
   bad_beats       | "expected 1 to 64 beats in a bar, as in `beats: 3`"
@@ -29,18 +30,20 @@ type Reader {
 pub fn parse(text: Str) -> Tune {
   var reader = Reader {}, last_line = 0
   for index, line in lines_of(text) {
-    words = without_comment(line)
+    (words, comment_start) = cut_comment(line)
     if words.first() is some(name) and name is "beats:" | "tempo:" {
       reader.set(name, words[1..].join(" ")) catch problem {
         fail Mistake { line: index + 1, word: name, problem }
       }
-
-      continue
+    } else {
+      for word in words {
+        last_line = index + 1
+        reader.add(word) catch problem { fail Mistake { line: index + 1, word, problem } }
+      }
     }
 
-    for word in words {
-      last_line = index + 1
-      reader.add(word) catch problem { fail Mistake { line: index + 1, word, problem } }
+    if comment_start is some(word) and is_sharp_first(word) {
+      fail Mistake { line: index + 1, word, problem: :sharp_first }
     }
   }
 
@@ -62,16 +65,20 @@ fn lines_of(text: Str) -> List<Text> {
   plain.lines().map(line => "{line}")  // This also drops a byte-order mark.
 }
 
-// A # only starts a comment at the start of a word, since it's also the sign for a sharp.
-fn without_comment(line: Str) -> List<Text> {
+// Returns the words before any comment, and the comment's first word. A # only starts a comment at
+// the start of a word, since it's also the sign for a sharp.
+fn cut_comment(line: Str) -> (List<Text>, Text?) {
   var words = List<Text>()
   for word in line.replace("|", " | ").words() {
-    if word.starts_with("#") { break }
+    if word.starts_with("#") { return (words, word) }
     words.push(word)
   }
 
-  words
+  (words, none)
 }
+
+// Whether the word begins as #F4 does, which is more likely a slip for F#4 than a comment.
+fn is_sharp_first(word: Str) -> Bool { word.bytes is ['#', 'A'..='G' | 'a'..='g', '0'..='9', ..] }
 
 fn Reader.set(edit self, name: Str, value: Str) {
   if @ticks > 0 { fail Problem.late_setting }

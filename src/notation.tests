@@ -35,7 +35,9 @@ const line_ends: List<Text> = [
 
 test "a comment hides its own line and no more, however lines end" (sample: Sample, remark: Text) {
   line_end = line_ends[each(0..line_ends.size)]
-  comment = " #{if line_ends.any(end => remark.contains(end)) { "" } else { remark }}{line_end}"
+  said = if line_ends.any(end => remark.contains(end)) { "" } else { remark }
+  space = if said.bytes is ['A'..='G' | 'a'..='g', '0'..='9', ..] { " " } else { "" }
+  comment = " #{space}{said}{line_end}"
   (settings, notes) = sample.text().cut('\n')
   lines = [settings] + (notes else "").words().list()
   expect parse(lines.join(comment)) == sample.tune()
@@ -45,7 +47,7 @@ test "a sharp before its letter is a mistake wherever a comment could begin" (pi
   word = "#{pitch.letter.name}{pitch.octave}{each("", ":2!")}"
   before = each("", "tempo: 90 ", "C4 ", "r\t", "C4:4|", "C4:4 | C4:3 | ")
   _ = parse("# A tune\n{before}{word}{each("", "|", " D4 # more")}\nE4") catch Mistake(mistake) {
-    expect mistake.line == 2 and mistake.word == word
+    expect mistake == Mistake { line: 2, word, problem: :sharp_first }
     return
   }
 
@@ -57,7 +59,7 @@ test "a comment may begin with anything but a note's letter and a digit" {
     for second in ' '..='~' {
       text = "C4 #{first}{second} D4 #F4\nE4"
       if "abcdefgABCDEFG".contains("{first}") and "0123456789".contains("{second}") {
-        expect parse(text) fails Mistake { line: 1, .. }
+        expect parse(text) fails Mistake { line: 1, problem: :sharp_first, .. }
       } else {
         expect keys(text) == [60, 64]
       }
@@ -106,6 +108,7 @@ test "with every bar line written, only the first and last bars may be short, an
 }
 
 test "a mistake names its line and its word" {
+  expect parse("H4 #F4") fails Mistake { line: 1, word: "H4", problem: :bad_pitch }
   expect parse("C4\n\nD4 H4") fails Mistake { line: 3, word: "H4", problem: :bad_pitch }
 }
 
