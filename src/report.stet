@@ -209,6 +209,33 @@ test "the verdict's figure is true, and on the same side of 15% as the verdict" 
   }
 }
 
+test "either mend that the warning offers leaves a tune of whole bars" (
+  meter: Meter,
+  last: tune.Length,
+) {
+  bar = meter.bar_ticks()
+  song = Tune {
+    notes: List.filled(each(0, 1, 3), tune.Note { pitch: none, ticks: bar })
+      + [tune.Note { pitch: none, ticks: last % (2 * bar) + 1 }],
+    meter: Meter { ..meter, pickup: meter.pickup % bar },
+  }
+
+  var expected = List<Text>()
+  for added in 1..bar {
+    if (song.ticks() + added) % bar == 0 {
+      expected.push(
+        "It starts again {duration(added)} short of a whole bar. Is a rest missing at the end?"
+      )
+    }
+  }
+
+  for cut in 1..min(bar, song.ticks()) {
+    if (song.ticks() - cut) % bar == 0 { expected.push("Or is the tune {duration(cut)} too long?") }
+  }
+
+  expect (summary(song).lines().get(1) else "") == expected.join(" ")
+}
+
 test position {
   Meter {}, 0                                => "bar 1 beat 1"
   Meter {}, 132                              => "bar 2 beat 2 1/2"
