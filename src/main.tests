@@ -59,7 +59,7 @@ test "a long last bar is refused if a bar line closes it, or else queried" with 
     text = "tempo: 1000\nC4 D4 E4 F4 | G4 A4 G4 F4 E4"
     expect run_command("-", input: "{text} |")
       == refusal(1, "line 2, at |: the last bar has too many beats")
-    expect run_command("-", input: text).stdout.contains("Or is the last bar 1 beat too long?\n")
+    expect run_command("-", input: text).stdout.contains("Or is the tune 1 beat too long?\n")
   })
 }
 

@@ -42,7 +42,7 @@ pub fn summary(song: Tune) -> Text {
   if over > 0 {
     missing = duration(song.meter.bar_ticks() - over)
     text += "It starts again {missing} short of a whole bar. Is a rest missing at the end?"
-    if song.ticks() > over { text += " Or is the last bar {duration(over)} too long?" }
+    if song.ticks() > over { text += " Or is the tune {duration(over)} too long?" }
     text += "\n"
   }
 
