@@ -60,6 +60,6 @@ The proofs begin with the tune as it was read. They end at the values that the r
 
 The check on the old file is made on each run, just before the save, so it can't see a file that another program puts there afterward. The proofs are about runs that finish: apart from the mixer's arithmetic, they don't rule out a crash. Sums and indexes that aren't proved safe are checked at run time, and stop the program if they fail.
 
-Scores, rankings and repairs are also compared with a slow model on generated tunes. A script checks the built program's printed rankings, changes and clashes against a second model, and another listens to its WAV.
+Scores, rankings and repairs are also compared with a slow model on generated tunes. A script checks the built program's printed rankings, changes, clashes and verdicts against a second model, and another listens to its WAV.
 
 A camp song takes well under a second. The time grows with the square of the tune's length: 2,000 beats for four groups take about 25 seconds. It also grows with the number of groups and of changes.

@@ -73,6 +73,18 @@ def clashes(ticks, groups, spacing):
                f"{behind.name}, {place(behind)}", f"{CLASHES[apart][0]} for {length}", *["(wrap)"] * is_wrap)
 
 
+def verdict(ticks, groups, spacing):
+    met = [(apart, points) for *_, apart, points, _ in meetings(ticks, groups, spacing)]
+    clashing = sum(points > 0 for _, points in met)
+    if not met:
+        return "it isn't a round"
+    if 2 * sum(apart == 0 for apart, _ in met) >= len(met):
+        return "it's hardly a round"
+    if not clashing:
+        return "it makes a round, with no clashes"
+    return "it makes a rough round:" if 100 * clashing > 15 * len(met) else "it makes a round:"
+
+
 def table(report, heading):
     rows = report.partition(heading)[2].splitlines()[1:]
     return [re.split("  +", row.strip()) for row in itertools.takewhile(lambda row: row.startswith("  "), rows)]
@@ -114,6 +126,7 @@ def check(chooser):
 
     # Make each change at the place that the report gives.
     changes = table(report, "  Where")
+    verdicts = [verdict(ticks, groups, spacing)]
     for where, change, scores in changes:
         index = next(tick.note for tick in ticks if place(tick) == where)
         before = int(rating(ticks, groups, spacing)[0])
@@ -123,6 +136,12 @@ def check(chooser):
         ticks = ticks_of(notes, per_bar, pickup)
         after = int(rating(ticks, groups, spacing)[0])
         assert scores == f"{before} to {after}" and after < before, context
+        verdicts.append(verdict(ticks, groups, spacing))
+        assert "hardly" in verdicts[-2] or "hardly" not in verdicts[-1], context
+
+    openings = [f"As written, {verdicts[0]}", f"With the changes, {verdicts[-1]}"] if changes else [verdicts[0].capitalize()]
+    said = report.split("\n\n")[-1].splitlines()[:-1]
+    assert len(said) == len(openings) and all(map(str.startswith, said, openings)), context
 
     if changes:
         written = report.split("with those changes:\n")[1].split("\n\n")[0].split()[4:]
