@@ -1,13 +1,7 @@
 # Notes
 
 ## Open questions about the spec
-- **Which spacings are "every entry spacing"?** Taken as every whole number of beats that brings the last group in before the first has finished, with the same gap between each group and the next.
-- **Does unison "harmonize"?** It never clashes, so a tune that repeats itself would win by not being a round at all. Taken as no: a spacing that is mostly unison is scored and listed, but ranks below all the others.
-- **How much must the groups overlap?** Taken as any amount. Rests never clash, so for two groups `C4 D4 E4 F4 | G4 r:3 | r:4` is best at 4 beats, where they sing together for one beat in twelve. Spacings could be ranked by their score for each beat of overlap.
-- **Must a tune end on a whole bar?** Taken as no. So a last bar that's too long, with no closing bar line, only gets a warning. It could be refused.
-- **Is a fourth a clash?** Strict counterpoint says so, but campfire rounds are full of them. Taken as no.
-- **Are spacings compared before or after repair?** Before. Only the chosen spacing is repaired.
-- **May the sound replace any file at `--out`?** Taken as no, since it may be a tune. Only a WAV or an empty file is replaced, and there's no option to force it.
+None.
 
 ## Rules that must always hold
 1. Every group sings exactly the same notes and lengths, offset by its entry.
@@ -21,13 +15,16 @@
 9. The "As written" verdict is the one that I'd get with `--changes 0`.
 
 ## Other rules that a user would notice
-- A spacing is "mostly unison" if pairs of groups are on the same note, or its octave, for at least half of the time that they both sing. One where they never sing together ranks with those.
+- The spacings are every whole number of beats that brings the last group in before the first has finished, with the same gap between each group and the next.
+- Spacings are ranked before repair, and only the one in use is repaired.
+- A spacing is "mostly unison" if pairs of groups are on the same note, or its octave, for at least half of the time that they both sing. It's scored and listed, but ranks below all the others. One where they never sing together ranks with those, but any overlap at all counts.
 - Among spacings with equal scores, whole bars win, then less unison, and then the narrower one.
+- A fourth isn't a clash.
 - Each singer feels the beat from their own place in the tune. If two groups' bar lines differ, a clash takes the stronger weight.
 - Bars of 6, 9, 12 and so on have a weight of 3 on every third beat. Other even bars of 4 or more have it halfway.
 - A comment runs from a word that begins with `#` to the end of its line. Any of Unicode's line ends will do, including a bare carriage return.
 - Where a comment would begin, a `#` that's followed at once by a letter from A to G, in either case, and then a digit is a mistake, even on a line of settings. All else is a comment, including `#Bb3`, `#F#4` and a `#F4` further on in one.
-- A tune that isn't a whole number of bars starts again at once, with a warning. No rest is added.
+- A tune needn't end on a whole bar. It then starts again at once, and no rest is added. A warning asks whether a rest is missing and, if the tune is longer than a bar, whether it's too long by what's left over.
 - A last bar that's too long is refused if a bar line closes it, unless it's tied over and leaves just the room for the pickup. With no closing bar line, it only gets that warning.
 - A note is repaired at most once. Among equal repairs, the smallest move wins, and then the earliest note.
 - If no change is made, and a skipped one would have lowered the score, the report says that the only small changes that help would leave the groups mostly in unison. It doesn't mention skipped changes otherwise.
@@ -35,4 +32,5 @@
 - A verdict is "a round" if pairs clash for at most 15% of the time that they both sing, and "a rough round" above that, unless it's mostly unison.
 - Percentages are rounded down, so a rough round that clashes for less than 16% is said to clash "just over 15%".
 - In the WAV, each group sings the repaired tune twice. The tempo is rounded to a whole number of samples for each 24th of a beat.
+- Only a WAV or an empty file at `--out` is replaced, and there's no option to force it.
 - Octaves run from 0 to 8, a bar has 1 to 64 beats, the tempo is 10 to 1,000, and a note lasts up to 1,000 beats, in whole 24ths. A round that's too long for a WAV, about 6.7 hours, is refused.

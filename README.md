@@ -40,7 +40,9 @@ The tune is a loop, so one group's beginning is heard against another's ending. 
 | minor seventh | 1 | any other beat | 2 |
 | any other | 0 | the second half of any beat | 1 |
 
-A repair moves one unlocked note by up to a major third, to a pitch that the tune already uses. A change is skipped if it would make the round mostly unison, at the spacing in use, when it wasn't so just before. Each repair is the one of the others that helps most, so a cleverer combination may exist.
+Rests never clash, and any overlap counts. So a tune that's mostly rests may be best where the groups barely sing together. For two groups, `C4 D4 E4 F4 | G4 r:3 | r:4` is best at 4 beats, where they sing together for one beat in twelve. Listen to the WAV, and try another `--spacing`.
+
+A repair moves one unlocked note by up to a major third, to a pitch that the tune already uses. A change is skipped if it would make the round mostly unison, at the spacing in use, when it wasn't so just before. Each repair is the single change that helps most and isn't skipped, so a cleverer combination may exist.
 
 The report closes with a verdict on your tune. If any change is suggested, there are two, both at the spacing in use: "As written" and "With the changes".
 
