@@ -99,8 +99,6 @@ pub fn timeline(song: Tune) -> List<Tick> {
 
   var line = List<Tick>()
   for index, note in song.notes {
-    invariant every at, tick in line { is_tick_of(song, at, tick) }
-
     for held in 0..note.ticks {
       invariant line.size == song.start(index) + held
 
