@@ -57,7 +57,7 @@ The proofs begin with the tune as it was read. They end at the values that the r
 | Repairs | A repair never changes the rhythm or a locked note, and lowers the total score. It moves one note by at most a major third, to a pitch of the tune, and no note moves twice. It never turns real harmony into mostly unison: a change that would is skipped. No other such change would have scored lower, unless it's skipped. Repairs only stop early when none would help or all that would are skipped, and the report is told which. | How ties are broken. |
 | Clashes | Each moment at which any two groups clash is listed exactly once, and no other moment is. Each clash has the right groups, notes, places, length, interval and points, and is a wrap just when the group behind is a turn behind. The worst comes first, and they add up to the score. | |
 | The sound | Each note's sound fills exactly its place in the tune, and rests are silent. Every group sings that same sound twice, delayed by its entry, and nobody is cut off. Each frame is a weighted average of all the groups, from left to right, and can't clip. A recording is refused only if a WAV can't hold it. | That a tone is at the right frequency, the WAV's header, and that the blocks are all written, in order. The early refusal, before ranking, of a tune that's far too long. |
-| The command | The ranking and the changes are of your tune as it was read. So are the first verdict's figures, whatever `--changes` is. There's a second verdict just when a change is suggested. Its figures, the recording and the list of clashes are of the repaired tune. All but the ranking are at the best spacing, or the one that you asked for. | Reading the options and the tune, including its bar lines. All that's printed, including the repaired tune and the verdicts' words. |
+| The command | The ranking and the changes are of your tune as it was read. So are the first verdict's figures, whatever `--changes` is. The report is given figures for a second verdict just when a change is suggested. Those, the recording and the list of clashes are of the repaired tune. All but the ranking are at the best spacing, or the one that you asked for. | Reading the options and the tune, including its bar lines. All that's printed, including the repaired tune and the verdicts' words. |
 | Your files | The only write to a file is the save of the WAV. It comes after a check has found that the old file is missing, is empty, begins as a WAV does, or isn't a plain file. | That no tune begins as a WAV does, and that such files are accepted. |
 
 The check on the old file is made on each run, just before the save, so it can't see a file that another program puts there afterward. The proofs are about runs that finish: apart from the mixer's arithmetic, they don't rule out a crash. Sums and indexes that aren't proved safe are checked at run time, and stop the program if they fail.
