@@ -7,12 +7,15 @@ None.
 1. Every group sings exactly the same notes and lengths, offset by its entry.
 2. A repair never touches my rhythm.
 3. A repair never touches a note that I locked.
-4. Each repair lowers the total clash score, with the changed note sung by every group.
+4. Each repair lowers the total clash score, with the changed note sung by every group, and in every copy of its phrase.
 5. Every clash between any two groups is counted and listed, including those where the tune wraps around to its beginning.
 6. No spacing that makes real harmony has a lower score than the one I'm told is best.
 7. None of my tunes is ever overwritten.
 8. A suggested change never turns real harmony into mostly unison.
 9. The "As written" verdict is the one that I'd get with `--changes 0`.
+10. Every copy of a phrase has the same notes, whatever is changed.
+11. With `--changes 0`, I get the same report and WAV as for the tune written out in full.
+12. The printed tune reads back as the changed tune, with the same phrases.
 
 ## Other rules that a user would notice
 - The spacings are every whole number of beats that brings the last group in before the first has finished, with the same gap between each group and the next.
@@ -26,7 +29,11 @@ None.
 - Where a comment would begin, a `#` that's followed at once by a letter from A to G, in either case, and then a digit is a mistake, even on a line of settings. All else is a comment, including `#Bb3`, `#F#4` and a `#F4` further on in one.
 - A tune needn't end on a whole bar. It then starts again at once, and no rest is added. A warning asks whether a rest is missing and, if the tune is longer than a bar, whether it's too long by what's left over.
 - A last bar that's too long is refused if a bar line closes it, unless it's tied over and leaves just the room for the pickup. With no closing bar line, it only gets that warning.
-- A note is repaired at most once. Among equal repairs, the smallest move wins, and then the earliest note.
+- `]` ends a word as a bar line does, so a comment may follow it at once. `[name` and `=name` have to begin a word.
+- A bar line in the wrong place is reported at the next note, rest or copy, and not at a `[name` or a `]` between them.
+- A phrase that's never closed is reported at its `[name`, unless there's another mistake on the way to the end, such as a copy or a `[` that it swallows. It comes before a last bar that's too long.
+- A note is repaired at most once, along with all its copies. Among equal repairs, the smallest move wins, and then the earliest note, which stands where it's first sung.
+- The printed tune has a bar line after each note, rest, `]` or copy that ends a bar or the pickup, and never just before a `]`. Lines break after every fourth bar line that's printed, leaving out the pickup's.
 - If no change is made, and a skipped one would have lowered the score, the report says that the only small changes that help would leave the groups mostly in unison. It doesn't mention skipped changes otherwise.
 - A clash is listed once for all the pairs of groups that are equally far apart, at the place where it begins.
 - A verdict is "a round" if pairs clash for at most 15% of the time that they both sing, and "a rough round" above that, unless it's mostly unison.
