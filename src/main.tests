@@ -386,3 +386,26 @@ test "the warning about a short last bar asks whether the tune is too long" with
     ) == CommandResult { stdout: "{expected}\n" }
   })
 }
+
+test "a mistake in a phrase is refused, and nothing is saved" with scenarios {
+  with_tool(() => {
+    expect run_command("- -g 2", input: "[up C4 D4 E4 F4] | =up | [G4 A4 G4:2] |\n") == refusal(
+      1,
+      "line 1, at [G4: a phrase's name is letters from A to Z, other than just r or R, as in [verse or =verse",
+    )
+    expect run_command(
+      "- -g 2",
+      input: "[up C4 D4 E4 F4] | =up |\n[falling G4 F4 E4 D4 |\nC4:4 |\n",
+    )
+      == refusal(
+        1,
+        "line 2, at [falling: this phrase is never closed, so put ] after its last note",
+      )
+    expect run_command("- -g 2", input: "[rising C4 D4] [whole E4 F4 | =rising E4 F4] | C4:4 |\n")
+      == refusal(
+        1,
+        "line 1, at =rising: a phrase can't hold another phrase or a copy, so close it with ] first",
+      )
+    expect read_file_bytes("round.wav") is none
+  })
+}

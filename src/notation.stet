@@ -1,6 +1,7 @@
 // Reads and writes a tune, in the text that README.md describes.
 import ./tune {
-  Accidental, BeatsPerBar, Length, Letter, Meter, Note, Octave, Pitch, Tempo, Tune, ticks_per_beat,
+  Accidental, BeatsPerBar, Length, Letter, Meter, Note, Octave, Phrase, Pitch, Tempo, Tune,
+  ticks_per_beat,
 }
 
 pub table Problem | advice: Str {
@@ -13,10 +14,19 @@ pub table Problem | advice: Str {
   late_setting    | "settings go above the first note"
   uneven_bar      | "the bar before this note has too many or too few beats"
   long_last_bar   | "the last bar has too many beats"
+  bad_name        | "a phrase's name is letters from A to Z, other than just r or R, as in [verse or =verse"
+  name_taken      | "another phrase has this name, so choose a new one, or use = to sing a copy"
+  unknown_phrase  | "no phrase with this name has been written yet, and capitals matter"
+  inside_phrase   | "a phrase can't hold another phrase or a copy, so close it with ] first"
+  stray_close     | "no phrase is open, so begin one with [ and its name, as in [verse"
+  empty_phrase    | "a phrase needs a note or a rest after its name"
+  unclosed_phrase | "this phrase is never closed, so put ] after its last note"
 }
 
 pub data Mistake { line: Int, word: Text, problem: Problem }
 pub data NoNotes {}
+
+type OpenPhrase { name: Text, start: Size, line: Int }
 
 type Reader {
   tune: Tune = Tune { notes: [] },
@@ -25,10 +35,11 @@ type Reader {
   bar_start: Int = 0,  // The tick of the latest bar line that was in the right place.
   // A bar line in the wrong place isn't a mistake at once, since a tune may end on a short bar.
   is_after_uneven_bar: Bool = false,
+  open_phrase: OpenPhrase? = none,
 }
 
 pub fn parse(text: Str) -> Tune {
-  var reader = Reader {}, last_line = 0
+  var reader = Reader {}, line_of_last_bar = 0
   for index, line in lines_of(text) {
     (words, comment_start) = cut_comment(line)
     if words.first() is some(name) and name is "beats:" | "tempo:" {
@@ -37,8 +48,10 @@ pub fn parse(text: Str) -> Tune {
       }
     } else {
       for word in words {
-        last_line = index + 1
-        reader.add(word) catch problem { fail Mistake { line: index + 1, word, problem } }
+        if word == "|" { line_of_last_bar = index + 1 }
+        reader.add(word, index + 1) catch problem {
+          fail Mistake { line: index + 1, word, problem }
+        }
       }
     }
 
@@ -47,8 +60,12 @@ pub fn parse(text: Str) -> Tune {
     }
   }
 
+  if reader.open_phrase is some(open) {
+    fail Mistake { line: open.line, word: "[{open.name}", problem: :unclosed_phrase }
+  }
+
   if reader.ends_on_long_bar() {
-    fail Mistake { line: last_line, word: "|", problem: :long_last_bar }
+    fail Mistake { line: line_of_last_bar, word: "|", problem: :long_last_bar }
   }
 
   if reader.tune.notes.all(note => note.pitch is none) { fail NoNotes {} }
@@ -69,7 +86,7 @@ fn lines_of(text: Str) -> List<Text> {
 // the start of a word, since it's also the sign for a sharp.
 fn cut_comment(line: Str) -> (List<Text>, Text?) {
   var words = List<Text>()
-  for word in line.replace("|", " | ").words() {
+  for word in line.replace("|", " | ").replace("]", " ] ").words() {
     if word.starts_with("#") { return (words, word) }
     words.push(word)
   }
@@ -91,12 +108,42 @@ fn Reader.set(edit self, name: Str, value: Str) {
   }
 }
 
-fn Reader.add(edit self, word: Str) {
+fn Reader.add(edit self, word: Str, line: Int) {
   if word == "|" { return @add_bar_line() }
+  if word == "]" { return @close_phrase() }
+  if word.strip_prefix("[") is some(name) { return @begin_phrase(name, line) }
   if @is_after_uneven_bar { fail Problem.uneven_bar }
+  if word.strip_prefix("=") is some(name) { return @add_copy(name) }
   note = parse_note(word)
   @ticks += note.ticks
   @tune.notes.push(note)
+}
+
+fn is_phrase_name(name: Str) -> Bool {
+  name is not "" | "r" | "R" and name.bytes.all(byte => byte.is_letter())
+}
+
+fn Reader.begin_phrase(edit self, name: Str, line: Int) {
+  if @open_phrase is not none { fail Problem.inside_phrase }
+  if not is_phrase_name(name) { fail Problem.bad_name }
+  if @tune.phrases.any(phrase => phrase.name == name) { fail Problem.name_taken }
+  @open_phrase = OpenPhrase { name, start: @tune.notes.size, line }
+}
+
+fn Reader.close_phrase(edit self) {
+  open = @open_phrase.take() else fail Problem.stray_close
+  if open.start == @tune.notes.size { fail Problem.empty_phrase }
+  @tune.phrases.push(Phrase { name: open.name, start: open.start, end: @tune.notes.size })
+}
+
+fn Reader.add_copy(edit self, name: Str) {
+  if @open_phrase is not none { fail Problem.inside_phrase }
+  if not is_phrase_name(name) { fail Problem.bad_name }
+  phrase = @tune.phrases.first_where(each => each.name == name) else fail Problem.unknown_phrase
+  for first in phrase.start..phrase.end {
+    @ticks += @tune.notes[first].ticks
+    @tune.notes.push(Note { ..@tune.notes[first], copy_of: first })
+  }
 }
 
 // A short first bar is a pickup. Any other bar line only checks the lengths before it.

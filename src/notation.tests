@@ -145,7 +145,7 @@ test "no tune begins with RIFF" (rest: Text) {
 }
 
 test "a tune needs something to sing" {
-  expect parse(each("", "# nothing", "r r")) fails NoNotes {}
+  expect parse(each("", "# nothing", "r r", "[a r] =a")) fails NoNotes {}
 }
 
 test "a tune is written four bars to a line" {
@@ -160,4 +160,70 @@ test "what's written reads back the same" (sample: Sample) {
 test "any note reads back the same" (pitch: Pitch, ticks: Length, is_locked: Bool, tempo: Tempo) {
   song = Tune { notes: [Note { pitch, ticks, is_locked }], tempo }
   expect parse(write(song)) == song
+}
+
+// The same tune, with nothing to say where its phrases are.
+fn unmarked(song: Tune) -> Tune {
+  Tune { ..song, notes: song.notes.map(note => Note { ..note, copy_of: none }), phrases: [] }
+}
+
+test "a copy repeats a phrase's notes, rests and locks, as often as I like" {
+  song = parse("G3 [up C4! r:1/2 D4:2] =up [Up E4] [rest r] =rest =up")
+  expect unmarked(song) == parse("G3 C4! r:1/2 D4:2 C4! r:1/2 D4:2 E4 r r C4! r:1/2 D4:2")
+  expect song.notes.map(note => note.copy_of)
+    == [none, none, none, none, 1, 2, 3, none, none, 8, 1, 2, 3]
+  expect song.phrases == [
+    Phrase { name: "up", start: 1, end: 4 },
+    Phrase { name: "Up", start: 7, end: 8 },
+    Phrase { name: "rest", start: 8, end: 9 },
+  ]
+}
+
+test "a phrase may span lines and comments, and ] needs no spaces" {
+  expect parse("[a # one ]\ntempo: 90\nC4:3 # [b =a\nD4|E4:2!][b F4:2]|=a =b|# ]\n[c r\n]#end")
+    == parse("tempo: 90\n[a C4:3 D4 | E4:2! ] [b F4:2 ] | =a =b | [c r ]")
+}
+
+test "bar lines are checked as if each copy were written out" {
+  expect parse("[a C4:3 D4 | E4] =a F4:2 | G4:4") succeeds
+  expect parse("[a C4] =a | D4:4").meter.pickup == 48
+  expect parse("[a C4 |] D4:3 =a | D4 |").meter.pickup == 24
+  expect parse("C4:4 | [a C4:3 |]") succeeds
+  expect parse("[a C4:4] | =a D4 |\n=a") fails Mistake { line: 2, word: "=a", problem: :uneven_bar }
+  expect parse("[a C4:4] | =a D4 | [b\nE4]") fails Mistake {
+    line: 2,
+    word: "E4",
+    problem: :uneven_bar,
+  }
+
+  expect parse("[a C4:4] | =a =a D4 |") fails Mistake { problem: :long_last_bar, .. }
+  expect parse("C4:4 | [a C4:5 |\n]") fails Mistake { line: 1, word: "|", problem: :long_last_bar }
+}
+
+test "a phrase's name is any letters but a lone r" {
+  name = each("a", "Z", "rr", "C", "beats", "Verse")
+  expect keys("[{name} C4] ={name}") == [60, 60]
+  word = each("[", "=") + each("", "r", "R", "a1", "G4", "a_b", "é", "a!", "a:2", "[a", "=a")
+  expect parse("[a C4]\n{word} D4]") fails Mistake(mistake)
+    and mistake == Mistake { line: 2, word, problem: :bad_name }
+}
+
+test "a mistake in a phrase names its line and its word" {
+  (text, word, problem) = each(
+    ("[a C4]\n[a D4]", "[a", Problem.name_taken),
+    ("C4\n=a [a D4]", "=a", Problem.unknown_phrase),
+    ("[a C4]\n=A", "=A", Problem.unknown_phrase),
+    ("[a C4\n[b D4]]", "[b", Problem.inside_phrase),
+    ("[a C4] [b D4\n=a]", "=a", Problem.inside_phrase),
+    ("[a C4\n=a]", "=a", Problem.inside_phrase),
+    ("C4\nD4]", "]", Problem.stray_close),
+    ("[a C4]\n=a]", "]", Problem.stray_close),
+    ("C4:4 [a |\n]", "]", Problem.empty_phrase),
+    ("C4\n[a]", "]", Problem.empty_phrase),
+    ("C4:4 |\n[a D4:4 |\nE4:5 |", "[a", Problem.unclosed_phrase),
+    ("\n[a # C4]", "[a", Problem.unclosed_phrase),
+    ("C4\nD4[a E4]", "D4[a", Problem.bad_pitch),
+    ("[a C4\n]#F4", "#F4", Problem.sharp_first),
+  )
+  expect parse(text) fails Mistake(mistake) and mistake == Mistake { line: 2, word, problem }
 }

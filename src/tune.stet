@@ -1,4 +1,4 @@
-// A tune: its notes, and the bars that they fall in.
+// A tune: its notes, its phrases, and the bars that they fall in.
 
 // Time is counted in ticks. 24 divides into both eighths and thirds of a beat.
 pub const ticks_per_beat = 24
@@ -35,8 +35,9 @@ pub fn Pitch.key(self) -> u8 {
 
 pub fn Pitch.name(self) -> Text { "{@letter.name.upper_ascii()}{@accidental.sign}{@octave}" }
 
-// A note with no pitch is a rest.
-pub data Note { pitch: Pitch?, ticks: Length, is_locked: Bool = false }
+// A note with no pitch is a rest. In a copy of a phrase, `copy_of` is the index at which the note
+// is first sung.
+pub data Note { pitch: Pitch?, ticks: Length, is_locked: Bool = false, copy_of: Size? = none }
 
 pub fn Note.key(self) -> u8? { @pitch.map(pitch => pitch.key()) }
 
@@ -45,7 +46,16 @@ pub fn Note.name(self) -> Text { @pitch.map(pitch => pitch.name()) else "r" }
 // `pickup` is the number of ticks before the first full bar.
 pub data Meter { beats_per_bar: BeatsPerBar = 4, pickup: Size = 0 }
 
-pub data Tune { notes: List<Note>, meter: Meter = Meter {}, tempo: Tempo = 100 }
+// A phrase is first sung at the notes `start..end`.
+pub data Phrase { name: Text, start: Size, end: Size }
+
+// `notes` is the tune written out in full, with every copy of a phrase.
+pub data Tune {
+  notes: List<Note>,
+  phrases: List<Phrase> = [],
+  meter: Meter = Meter {},
+  tempo: Tempo = 100,
+}
 
 pub fn Tune.ticks(self) -> Int { @notes.sum(note => note.ticks) }
 
