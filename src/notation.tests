@@ -1,4 +1,4 @@
-import ./samples { Sample }
+import ./samples { Mark, Sample, unmarked }
 
 fn keys(text: Str) -> List<u8?> { parse(text).notes.map(note => note.key()) }
 fn lengths(text: Str) -> List<Int> { parse(text).notes.map(note => Int(note.ticks)) }
@@ -162,11 +162,6 @@ test "any note reads back the same" (pitch: Pitch, ticks: Length, is_locked: Boo
   expect parse(write(song)) == song
 }
 
-// The same tune, with nothing to say where its phrases are.
-fn unmarked(song: Tune) -> Tune {
-  Tune { ..song, notes: song.notes.map(note => Note { ..note, copy_of: none }), phrases: [] }
-}
-
 test "a copy repeats a phrase's notes, rests and locks, as often as I like" {
   song = parse("G3 [up C4! r:1/2 D4:2] =up [Up E4] [rest r] =rest =up")
   expect unmarked(song) == parse("G3 C4! r:1/2 D4:2 C4! r:1/2 D4:2 E4 r r C4! r:1/2 D4:2")
@@ -226,4 +221,12 @@ test "a mistake in a phrase names its line and its word" {
     ("[a C4\n]#F4", "#F4", Problem.sharp_first),
   )
   expect parse(text) fails Mistake(mistake) and mistake == Mistake { line: 2, word, problem }
+}
+
+test "a tune with phrases is the tune written out in full" (sample: Sample, marks: [Mark; 6]) {
+  marked = sample.marked(marks) else return
+  expect unmarked(marked.tune()) == marked.full.tune()
+  for index, note in marked.tune().notes {
+    expect (note.copy_of else index) == marked.first_sung[index]
+  }
 }

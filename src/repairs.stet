@@ -3,6 +3,9 @@
 // A change is made to the tune itself, and the whole round is scored again. So every group sings
 // it, and a note that mends one clash is charged for any that it starts elsewhere. Unison never
 // clashes, so the score alone would favor changes that ruin the round. Those are skipped.
+//
+// A note in a phrase is only ever changed along with all its copies, and is known by the index at
+// which it's first sung.
 import ./score { Round }
 import ./spacings
 import ./tune { Note, Pitch, Tune }
@@ -34,9 +37,11 @@ pub spec fn keeps_locked_notes(before: Tune, after: Tune) -> Bool {
   }
 }
 
-pub spec fn changes_only(before: Tune, after: Tune, at: Int) -> Bool {
-  after.notes.size == before.notes.size
-    and every i, note in before.notes { (after.notes[i] == note) == (i != at) }
+// This note and every copy of it have changed, and no other note has.
+pub spec fn changes_only(before: Tune, after: Tune, at: Size) -> Bool {
+  after.notes.size == before.notes.size and every i, note in before.notes {
+    (after.notes[i] != note) == (i == at or note.copy_of == at)
+  }
 }
 
 pub spec fn uses_pitch(song: Tune, pitch: Pitch) -> Bool {
@@ -68,6 +73,7 @@ pub spec fn spoils_harmony(before: Tune, after: Tune, round: Round) -> Bool {
 pub spec fn is_allowed(original: Tune, current: Tune, at: Size, pitch: Pitch) -> Bool {
   is_small_change(original, at, pitch)
     and not original.notes[at].is_locked
+    and original.notes[at].copy_of is none
     and at < current.notes.size
     and current.notes[at] == original.notes[at]
 }
@@ -91,7 +97,7 @@ fn distance(a: Pitch, b: Pitch) -> Int { (Int(a.key()) - Int(b.key())).abs() }
 // that has been repaired is left alone, so that it can't creep away from the original.
 fn allowed_move(original: Tune, current: Tune, at: Size, pitch: Pitch) -> Int? {
   note = try original.notes.get(at)
-  if note.is_locked or current.notes.get(at) != note { return none }
+  if note.is_locked or note.copy_of is not none or current.notes.get(at) != note { return none }
   semitones = distance(try note.pitch, pitch)
   if 0 < semitones <= max_move { semitones } else { none }
 }
@@ -99,9 +105,15 @@ fn allowed_move(original: Tune, current: Tune, at: Size, pitch: Pitch) -> Int? {
 pub fn with_pitch(take song: Tune, at: Size, pitch: Pitch) -> Tune {
   require at < song.notes.size
   claim result.meter == old song.meter and result.tempo == old song.tempo
-  claim result.notes == (old song.notes).with_item_at(at, Note { ..old song.notes[at], pitch })
+  claim result.notes.size == old song.notes.size and every i, note in old song.notes {
+    result.notes[i] == if i == at or note.copy_of == at { Note { ..note, pitch } } else { note }
+  }
 
   song.notes[at].pitch = pitch
+  for edit note in song.notes {
+    if note.copy_of == at { note.pitch = pitch }
+  }
+
   song
 }
 

@@ -1,5 +1,5 @@
 import ./notation
-import ./samples { Sample, Sound }
+import ./samples { Mark, Marked, Sample, Sound, unmarked }
 
 // Each repair as "index:new pitch".
 fn changes(text: Str, spacing: score.Spacing, max_changes: Size = 9) -> List<Text> {
@@ -53,6 +53,24 @@ test "nothing is skipped while the round is mostly unison, but harmony that's ga
   expect changes("C4 C4 D4 D4 | E4 E4", 1) == ["3:C4", "2:E4"]
 }
 
+test "a note is changed in every copy of its phrase, and that counts as one change" {
+  song = notation.parse("[a A4 F4! A4 G4] | =a | E4 C4 C4 E4 | =a")
+  [repair] = suggest(song, Round { groups: 2, spacing: 2 }, 1).made else panic("not one repair")
+  expect repair.note == 3 and repair.score == 108
+  expect repair.tune == notation.parse("[a A4 F4! A4 A4] | =a | E4 C4 C4 E4 | =a")
+}
+
+test "one copy is never changed alone, but a repeat that isn't marked may be" {
+  expect changes("[a F4 A4 E4 A4] | E4 D4 F4 E4 | =a", 3) == []
+  expect changes("[a F4 A4 E4 A4] | E4 D4 F4 E4 | F4 A4 E4 A4", 3) == ["2:F4"]
+}
+
+test "in a tie, a note stands where it's first sung" {
+  // Moving both Ds is as good as moving both Es, and the note that's sung first is also sung last.
+  expect changes("[a D4] [b E4] r r | =b =a r r | C4! G4! C4! G4! | C4! r:3", 1) == ["0:E4"]
+  expect changes("[b E4] [a D4] r r | =a =b r r | C4! G4! C4! G4! | C4! r:3", 1) == ["0:D4"]
+}
+
 fn sound_of(note: tune.Note) -> Sound {
   Sound.all.first_where(sound => sound.name_in_tune == note.name())
     else panic("not a sample's pitch")
@@ -63,19 +81,20 @@ fn is_mostly_unison(sample: Sample) -> Bool {
   2 * heard.in_unison >= heard.together
 }
 
-// `rank` is the new score, the size of the move and the note's index.
+// `rank` is the new score, the size of the move and the index at which the note is first sung.
 data Change { rank: (Int, Int, Int), is_skipped: Bool }
 
-fn helpful_changes(original: Sample, current: Sample) -> List<Change> {
+fn helpful_changes(marked: Marked, current: Sample) -> List<Change> {
+  original = marked.full
   var found = List<Change>()
   for at, note in original.notes {
     key = note.sound.key else continue
     if note.is_locked or current.notes[at] != note { continue }
     for other in original.notes {
       if other.sound.key is some(other_key) and (other_key - key).abs() <= 4 {
-        changed = current.with_sound(at, other.sound)
+        changed = marked.with_sound(current, at, other.sound)
         found.push(Change {
-          rank: (changed.model_score(), (other_key - key).abs(), at),
+          rank: (changed.model_score(), (other_key - key).abs(), marked.first_sung[at]),
           is_skipped: is_mostly_unison(changed) and not is_mostly_unison(current),
         })
       }
@@ -86,24 +105,33 @@ fn helpful_changes(original: Sample, current: Sample) -> List<Change> {
   found.filter(change => change.rank.0 < to_beat)
 }
 
-test "each repair is the best that the model can find, until none helps" (sample: Sample) {
-  var current = sample
-  suggested = suggest(sample.tune(), sample.round(), 99)
+fn check_against_model(marked: Marked) {
+  sample = marked.full
+  var current = copy sample
+  suggested = suggest(marked.tune(), sample.round(), 99)
   for repair in suggested.made {
     sound = sound_of(repair.tune.notes[repair.note])
     (some(from), some(to)) = (sample.notes[repair.note].sound.key, sound.key) else panic("a rest")
     expect repair.score < current.model_score()
 
     // Among equal scores, the smallest move wins, and then the earliest note.
-    choices = helpful_changes(sample, current).filter(change => not change.is_skipped)
+    choices = helpful_changes(marked, current).filter(change => not change.is_skipped)
     expect choices.map(change => change.rank).min()
       == (repair.score, (to - from).abs(), Int(repair.note))
     expect not sample.notes[repair.note].is_locked
-    current = current.with_sound(repair.note, sound)
-    expect repair.tune == current.tune() and repair.score == current.model_score()
+    current = marked.with_sound(current, repair.note, sound)
+    expect unmarked(repair.tune) == current.tune() and repair.score == current.model_score()
   }
 
-  left = helpful_changes(sample, current)
+  left = helpful_changes(marked, current)
   expect left.all(change => change.is_skipped)
   expect suggested.stop == if left.is_empty() { :nothing_helps } else { :only_unison_helps }
+}
+
+test "each repair is the best that the model can find, until none helps" (sample: Sample) {
+  check_against_model(sample.marked([]) else panic("nothing was replaced"))
+}
+
+test "with phrases, the model changes every copy too" (sample: Sample, marks: [Mark; 6]) {
+  check_against_model(sample.marked(marks) else return)
 }

@@ -1,7 +1,7 @@
 // Small generated rounds, and a slow model of their score that's written from README.md's words.
 import ./notation
 import ./score { Round }
-import ./tune { Tune }
+import ./tune { Note, Tune }
 
 // With so few pitches, notes often meet in unison as well as in every kind of clash.
 pub table Sound | name_in_tune: Str | key: Int? {
@@ -39,13 +39,15 @@ pub data Sample {
 }
 
 pub fn Sample.text(self) -> Text {
-  var text = "beats: {if @is_waltz { 3 } else { 4 }}\n"
-  for index, note in @notes {
-    text += "{note.sound.name_in_tune}:{note.span.beats}{if note.is_locked { "!" } else { "" }} "
-    if index == 0 and @has_one_beat_pickup() { text += "| " }
-  }
+  @settings() + List.filled_by(@notes.size, index => @note_text(index)).join("")
+}
 
-  text
+fn Sample.settings(self) -> Text { "beats: {if @is_waltz { 3 } else { 4 }}\n" }
+
+fn Sample.note_text(self, index: Size) -> Text {
+  note = @notes[index]
+  bar_line = if index == 0 and @has_one_beat_pickup() { "| " } else { "" }
+  "{note.sound.name_in_tune}:{note.span.beats}{if note.is_locked { "!" } else { "" }} {bar_line}"
 }
 
 fn Sample.has_one_beat_pickup(self) -> Bool { @has_pickup and @notes[0].span is :one }
@@ -62,6 +64,62 @@ pub fn Sample.with_sound(self, at: Size, sound: Sound) -> Sample {
 
 pub fn Sample.tune(self) -> Tune { notation.parse(@text()) }
 pub fn Sample.round(self) -> Round { Round { groups: @groups, spacing: @spacing } }
+
+// What comes next in a tune with phrases.
+pub type Mark = plain | phrase(PhraseSize) | first_again | latest_again
+pub type PhraseSize = Int where 1 <= it <= 3
+
+// `full` is `text` written out in full, and `first_sung` has an index for each of its notes.
+pub data Marked { full: Sample, text: Text, first_sung: List<Size> }
+
+// Each copy takes the place of as many of the sample's notes, so it's none if only rests are left.
+pub fn Sample.marked(self, marks: [Mark]) -> Marked? {
+  var first_sung = List<Size>(), phrases = List<(Size, Size)>(), text = @settings()
+  for mark in marks + List.filled(@notes.size, Mark.plain) {
+    at = first_sung.size
+    if at == @notes.size { break }
+    copied = if mark is :first_again { 0 } else { phrases.size - 1 }
+    if mark is :phrase(size) {
+      end = min(at + size, @notes.size)
+      text += "[{"a".repeat(phrases.size + 1)} "
+      for index in at..end {
+        text += @note_text(index)
+        first_sung.push(index)
+      }
+
+      text += "] "
+      phrases.push((at, end))
+    } else if mark is not :plain
+        and phrases.get(copied) is some((start, end))
+        and at + end - start <= @notes.size {
+      text += "={"a".repeat(copied + 1)} "
+      for index in start..end { first_sung.push(index) }
+    } else {
+      text += @note_text(at)
+      first_sung.push(at)
+    }
+  }
+
+  notes = try SampleNotes.of(first_sung.map(index => @notes[index]))
+  Marked { full: Sample { ..self, notes }, text, first_sung }
+}
+
+pub fn Marked.tune(self) -> Tune { notation.parse(@text) }
+
+// Gives this sound to a note and to all its copies.
+pub fn Marked.with_sound(self, full: Sample, at: Size, sound: Sound) -> Sample {
+  var changed = copy full
+  for index, first in @first_sung {
+    if first == @first_sung[at] { changed = changed.with_sound(index, sound) }
+  }
+
+  changed
+}
+
+// The same tune, with nothing to say where its phrases are.
+pub fn unmarked(song: Tune) -> Tune {
+  Tune { ..song, notes: song.notes.map(note => Note { ..note, copy_of: none }), phrases: [] }
+}
 
 // The score, and the ticks for which pairs of groups both sing, clash and are in unison.
 pub data Heard { score: Int = 0, together: Int = 0, clashing: Int = 0, in_unison: Int = 0 }
