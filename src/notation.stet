@@ -209,10 +209,10 @@ const bars_per_line = 4
 pub fn write(song: Tune) -> Text {
   var text = "beats: {song.meter.beats_per_bar}\ntempo: {song.tempo}"
   var tick = 0, bars = 0, separator = "\n"
-  for note in song.notes {
-    text += "{separator}{note.name()}{length_suffix(note.ticks)}{if note.is_locked { "!" } else { "" }}"
+  for piece in pieces(song) {
+    text += "{separator}{piece.text}"
     separator = " "
-    tick += note.ticks
+    tick += piece.ticks
     if song.meter.ticks_into_bar(tick) != 0 { continue }
 
     text += " |"
@@ -223,6 +223,35 @@ pub fn write(song: Tune) -> Text {
   }
 
   "{text}\n"
+}
+
+// A note or a rest with any brackets around it, or a whole copy. Bar lines only go between these.
+type Piece { text: Text, ticks: Int }
+
+fn pieces(song: Tune) -> List<Piece> {
+  starting = Map.of(song.phrases, phrase => (phrase.start, phrase))
+  ends = Set.of(song.phrases.map(phrase => phrase.end))
+  var found = List<Piece>(), at = 0
+  while at < song.notes.size {
+    note = song.notes[at]
+    if note.copy_of is some(first) {
+      phrase = starting.get(first) else panic("a copy begins where its phrase does")
+      copied = song.notes[at..at + phrase.end - phrase.start]
+      found.push(Piece { text: "={phrase.name}", ticks: copied.sum(each => each.ticks) })
+      at += copied.size
+    } else {
+      opening = starting.get(at).map(phrase => "[{phrase.name} ") else ""
+      closing = if ends.has(at + 1) { "]" } else { "" }
+      found.push(Piece { text: "{opening}{note_word(note)}{closing}", ticks: note.ticks })
+      at += 1
+    }
+  }
+
+  found
+}
+
+fn note_word(note: Note) -> Text {
+  "{note.name()}{length_suffix(note.ticks)}{if note.is_locked { "!" } else { "" }}"
 }
 
 fn length_suffix(ticks: Length) -> Text {

@@ -230,3 +230,20 @@ test "a tune with phrases is the tune written out in full" (sample: Sample, mark
     expect (note.copy_of else index) == marked.first_sung[index]
   }
 }
+
+fn rewritten(text: Str) -> Text { write(parse(text)).trim_prefix("beats: 4\ntempo: 100\n") }
+
+test "phrases are written as they were read, with a bar line after a ] and never before" {
+  expect rewritten("[a G3! |][b C4:4 | r:4 |]=a [c D4:3 ]")
+    == "[a G3!] | [b C4:4 | r:4] | =a [c D4:3] |\n"
+}
+
+test "only the bar lines that are printed count toward a line" {
+  expect rewritten("[a C4:4 D4:4] =a =a E4:2 =a E4:2 [b F4:4 G4:4 A4:4 B4:4 C5:4] =b")
+    == "[a C4:4 | D4:4] | =a | =a |\nE4:2 =a E4:2 | [b F4:4 | G4:4 | A4:4 |\nB4:4 | C5:4] | =b |\n"
+}
+
+test "what's written reads back with the same phrases" (sample: Sample, marks: [Mark; 6]) {
+  song = (sample.marked(marks) else return).tune()
+  expect parse(write(song)) == song
+}

@@ -121,6 +121,7 @@ fn check_against_model(marked: Marked) {
     expect not sample.notes[repair.note].is_locked
     current = marked.with_sound(current, repair.note, sound)
     expect unmarked(repair.tune) == current.tune() and repair.score == current.model_score()
+    expect notation.parse(notation.write(repair.tune)) == repair.tune
   }
 
   left = helpful_changes(marked, current)
