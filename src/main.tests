@@ -2,7 +2,7 @@
 import server/scenarios {
   CommandResult, check_all_or_nothing, read_file, read_file_bytes, run_command, write_file,
 }
-import ./samples { Sample }
+import ./samples { Mark, Sample }
 
 const whole_report: [u8] = embed "../test/whole_report.txt"
 const scale = "tempo: 1000\nC4! D4 E4 F4 | G4 F4 E4:3/2 r:0.5  # up and down\n"
@@ -407,5 +407,232 @@ test "a mistake in a phrase is refused, and nothing is saved" with scenarios {
         "line 1, at =rising: a phrase can't hold another phrase or a copy, so close it with ] first",
       )
     expect read_file_bytes("round.wav") is none
+  })
+}
+
+test "Frère Jacques keeps its phrases alike" with scenarios {
+  with_tool(() => {
+    text = "[jacques C4 D4 E4 C4] | =jacques | [dormez E4 F4 G4:2] | =dormez |\n[matines G4:1/2 A4:1/2 G4:1/2 F4:1/2 E4 C4] | =matines | [ding C4 G3 C4:2] | =ding |\n"
+    expected = """
+      The tune has 32 notes and lasts 32 beats, 4 to a bar.
+
+      Entry spacings for 3 groups, best first:
+        Spacing            Clash score  Clashing  Unison
+        8 beats (2 bars)           384        8%     25%
+        12 beats (3 bars)          384        8%     25%
+        14 beats                   492        7%     29%
+        10 beats                   516        9%     20%
+        6 beats                    900       15%     25%
+        15 beats                  1080       14%     14%
+        2 beats                   1164       17%     33%
+        13 beats                  1296       15%     17%
+        11 beats                  1416       14%     15%
+        9 beats                   1560       16%     17%
+        5 beats                   1992       20%     25%
+        7 beats                   2136       19%     16%
+        3 beats                   2400       23%     25%
+        1 beat                    2712       28%     26%
+        4 beats (1 bar)            240        4%     50%  mostly unison
+
+      Best: a new group every 8 beats (2 bars).
+
+      Suggested changes, for every group to sing:
+        Where             Change    Clash score
+        bar 3 beat 2      F4 to D4  384 to 48    also bar 4 beat 2
+        bar 5 beat 2 1/2  F4 to G4  48 to 0      also bar 6 beat 2 1/2
+
+      The tune with those changes:
+      beats: 4
+      tempo: 100
+      [jacques C4 D4 E4 C4] | =jacques | [dormez E4 D4 G4:2] | =dormez |
+      [matines G4:1/2 A4:1/2 G4:1/2 G4:1/2 E4 C4] | =matines | [ding C4 G3 C4:2] | =ding |
+
+      No clashes remain.
+
+      As written, it makes a round: two groups clash 8% of the time, which passes by easily.
+      With the changes, it makes a round, with no clashes at all!
+      Saved round.wav: 49 seconds, with group 1 on the left and group 3 on the right.
+      """
+    expect run_command("- -g 3", input: text) == CommandResult { stdout: "{expected}\n" }
+  })
+}
+
+test "a change in three copies counts as one" with scenarios {
+  with_tool(() => {
+    text = "[A A4 F4! A4 G4] | =A | E4 C4 C4 E4 | =A |\n"
+    expected = """
+      The tune has 16 notes and lasts 16 beats, 4 to a bar.
+
+      Entry spacings for 2 groups, best first:
+        Spacing            Clash score  Clashing  Unison
+        2 beats                    468       37%     31%
+        14 beats                   468       37%     31%
+        6 beats                    504       37%     25%
+        10 beats                   504       37%     25%
+        1 beat                     528       31%      6%
+        15 beats                   528       31%      6%
+        5 beats                    612       31%      0%
+        7 beats                    612       31%      0%
+        9 beats                    612       31%      0%
+        11 beats                   612       31%      0%
+        3 beats                    732       37%      6%
+        13 beats                   732       37%      6%
+        4 beats (1 bar)              0        0%     50%  mostly unison
+        8 beats (2 bars)             0        0%     50%  mostly unison
+        12 beats (3 bars)            0        0%     50%  mostly unison
+
+      Best: a new group every 2 beats.
+
+      Suggested changes, for every group to sing:
+        Where         Change    Clash score
+        bar 1 beat 4  G4 to A4  468 to 108   also bar 2 beat 4, bar 4 beat 4
+      More may help: raise --changes to see.
+
+      The tune with those changes:
+      beats: 4
+      tempo: 100
+      [A A4 F4! A4 A4] | =A | E4 C4 C4 E4 | =A |
+
+      1 clash remains, for a score of 108:
+        Score  Groups  Group ahead       Group behind      Clash
+          108  1+2     F4, bar 4 beat 2  E4, bar 3 beat 4  minor second for 1 beat
+
+      As written, it makes a rough round: two groups clash 37% of the time.
+      With the changes, it makes a round: two groups clash 6% of the time, which passes by easily.
+      Saved round.wav: 21 seconds, with group 1 on the left and group 2 on the right.
+      """
+    expect run_command("- -g 2 -c 1", input: text) == CommandResult { stdout: "{expected}\n" }
+  })
+}
+
+test "nothing helps if only one copy's change would" with scenarios {
+  with_tool(() => {
+    text = "[A F4 A4 E4 A4] | E4 D4 F4 E4 | =A |\n"
+    expected = """
+      The tune has 12 notes and lasts 12 beats, 4 to a bar.
+
+      Entry spacings for 2 groups, best first:
+        Spacing           Clash score  Clashing  Unison
+        3 beats                    96        8%     16%
+        9 beats                    96        8%     16%
+        5 beats                   276       16%      8%
+        7 beats                   276       16%      8%
+        1 beat                    444       25%      0%
+        11 beats                  444       25%      0%
+        4 beats (1 bar)           648       33%     33%
+        8 beats (2 bars)          648       33%     33%
+        2 beats                   792       41%     41%
+        10 beats                  792       41%     41%
+        6 beats                   360       16%     50%  mostly unison
+
+      Best: a new group every 3 beats.
+      Whole bars are easier to cue, and the best of those is 4 beats (1 bar).
+
+      No small change to an unlocked note helps.
+
+      1 clash remains, for a score of 96:
+        Score  Groups  Group ahead       Group behind      Clash
+           96  1+2     D4, bar 2 beat 2  E4, bar 1 beat 3  major second for 1 beat
+
+      It makes a round: two groups clash 8% of the time, which passes by easily.
+      Saved round.wav: 17 seconds, with group 1 on the left and group 2 on the right.
+      """
+    expect run_command("- -g 2", input: text) == CommandResult { stdout: "{expected}\n" }
+  })
+}
+
+test "a change is skipped if it makes unison with every copy changed" with scenarios {
+  with_tool(() => {
+    text = "[A E4 E4 E4 D4] | A4 D4 F4 A4 | =A |\n"
+    expected = """
+      The tune has 12 notes and lasts 12 beats, 4 to a bar.
+
+      Entry spacings for 2 groups, best first:
+        Spacing           Clash score  Clashing  Unison
+        1 beat                    312       25%     33%
+        11 beats                  312       25%     33%
+        2 beats                   396       33%     33%
+        10 beats                  396       33%     33%
+        4 beats (1 bar)           432       33%     33%
+        8 beats (2 bars)          432       33%     33%
+        6 beats                   504       33%     33%
+        5 beats                   576       41%     16%
+        7 beats                   576       41%     16%
+        3 beats                   696       50%     25%
+        9 beats                   696       50%     25%
+
+      Best: a new group every 1 beat.
+      Whole bars are easier to cue, and the best of those is 4 beats (1 bar).
+
+      The only small changes that help would leave the groups mostly in unison.
+
+      3 clashes remain, for a score of 312:
+        Score  Groups  Group ahead       Group behind      Clash
+          120  1+2     E4, bar 1 beat 1  D4, bar 3 beat 4  major second for 1 beat  (wrap)
+           96  1+2     D4, bar 1 beat 4  E4, bar 1 beat 3  major second for 1 beat
+           96  1+2     D4, bar 3 beat 4  E4, bar 3 beat 3  major second for 1 beat
+      (wrap): the group ahead has started the tune again.
+
+      It makes a rough round: two groups clash 25% of the time.
+      Saved round.wav: 16 seconds, with group 1 on the left and group 2 on the right.
+      """
+    expect run_command("- -g 2", input: text) == CommandResult { stdout: "{expected}\n" }
+  })
+}
+
+test "a phrase may span bars, lines and a comment, and its copy may begin mid-bar" with scenarios {
+  with_tool(() => {
+    text =
+      "beats: 3\nG4 | [turn C5 B4 # it goes on\nA4 | G4]=turn F4 |\nE4 D4 C4 | D4 E4 F4 | G4:2\n"
+    expected = """
+      The tune has 17 notes and lasts 18 beats, 3 to a bar, with a pickup of 1 beat.
+
+      Entry spacings for 3 groups, best first:
+        Spacing           Clash score  Clashing  Unison
+        2 beats                   216        5%     18%
+        4 beats                   564       12%     25%
+        6 beats (2 bars)          612       16%     11%
+        8 beats                   912       20%     11%
+        7 beats                  1080       20%     18%
+        3 beats (1 bar)          1620       35%      3%
+        5 beats                  2364       38%      7%
+        1 beat                   3336       53%     11%
+
+      Best: a new group every 2 beats.
+      Whole bars are easier to cue, and the best of those is 6 beats (2 bars).
+
+      Suggested changes, for every group to sing:
+        Where         Change    Clash score
+        bar 5 beat 3  F4 to G4  216 to 72
+        bar 1 beat 3  A4 to C5  72 to 60     also bar 3 beat 1
+
+      The tune with those changes:
+      beats: 3
+      tempo: 100
+      G4 | [turn C5 B4 C5 | G4] =turn F4 | E4 D4 C4 | D4 E4 G4 |
+      G4:2
+
+      1 clash remains, for a score of 60:
+        Score  Groups  Group ahead       Group behind      Clash
+           60  1+3     D4, bar 4 beat 2  C5, bar 3 beat 1  minor seventh for 1 beat
+
+      As written, it makes a round: two groups clash 5% of the time, which passes by easily.
+      With the changes, it makes a round: two groups clash 1% of the time, which passes by easily.
+      Saved round.wav: 25 seconds, with group 1 on the left and group 3 on the right.
+      """
+    expect run_command("- -g 3", input: text) == CommandResult { stdout: "{expected}\n" }
+  })
+}
+
+test "with --changes 0, phrases make no difference" (sample: Sample, marks: [Mark; 6])
+    with scenarios {
+  with_tool(() => {
+    marked = sample.marked(marks) else return
+    arguments = "- -g {sample.groups} -c 0"
+    in_full = run_command(arguments, input: "tempo: 1000\n{marked.full.text()}")
+    sound = read_file_bytes("round.wav")
+    write_file("round.wav", "")
+    expect run_command(arguments, input: "tempo: 1000\n{marked.text}") == in_full
+    expect read_file_bytes("round.wav") == (sound else [])
   })
 }

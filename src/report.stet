@@ -94,6 +94,17 @@ fn position(meter: Meter, tick: Int) -> Text {
   "bar {(tick - meter.pickup) / meter.bar_ticks() + 1} beat {beat}"
 }
 
+// Where a note is first sung, and then each of its copies.
+fn places_sung(song: Tune, at: Size) -> List<Text> {
+  var places = List<Text>(), tick = 0
+  for index, note in song.notes {
+    if index == at or note.copy_of == at { places.push(position(song.meter, tick)) }
+    tick += note.ticks
+  }
+
+  places
+}
+
 table why_unchanged(stop: Stop) -> Str {
   :at_limit          => "No changes were tried."
   :nothing_helps     => "No small change to an unlocked note helps."
@@ -108,12 +119,14 @@ pub fn changes(song: Tune, round: Round, suggested: Suggestions) -> Text {
 
   var rows: List<List<Text>> = [["  Where", "Change", "Clash score"]]
   for repair in made {
-    start = song.notes[..repair.note].sum(note => note.ticks)
-    rows.push([
-      "  {position(song.meter, start)}",
+    places = places_sung(song, repair.note)
+    var row: List<Text> = [
+      "  {places[0]}",
       "{song.notes[repair.note].name()} to {repair.tune.notes[repair.note].name()}",
       "{before} to {repair.score}",
-    ])
+    ]
+    if places.size > 1 { row.push("also {places[1..].join(", ")}") }
+    rows.push(row)
     before = repair.score
   }
 
