@@ -40,4 +40,4 @@ None.
 - Percentages are rounded down, so a rough round that clashes for less than 16% is said to clash "just over 15%".
 - In the WAV, each group sings the repaired tune twice. The tempo is rounded to a whole number of samples for each 24th of a beat.
 - Only a WAV or an empty file at `--out` is replaced, and there's no option to force it.
-- Octaves run from 0 to 8, a bar has 1 to 64 beats, the tempo is 10 to 1,000, and a note lasts up to 1,000 beats, in whole 24ths. A round that's too long for a WAV, about 6.7 hours, is refused.
+- Octaves run from 0 to 8, a bar has 1 to 64 beats, the tempo is 10 to 1,000, and a note lasts up to 1,000 beats, in whole 24ths. A round that's too long for a WAV, about 6.7 hours, is refused. A copy that makes it so is refused at once, before any later mistake is seen.

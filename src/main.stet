@@ -56,10 +56,11 @@ fn read_input(path: Path?, out: Path) -> List<u8> {
 fn read_tune(path: Path?, out: Path) -> Tune {
   bytes = read_input(path, out) catch io.Error(e) { fail Failure.read_failed("{e}") }
   notation.parse(bytes.utf8_lossy()) catch e {
-    fail Failure.bad_tune(match e {
-      notation.Mistake(at) => "line {at.line}, at {at.word}: {at.problem.advice}"
-      notation.NoNotes(_) => "the tune has no notes to sing"
-    })
+    fail match e {
+      notation.Mistake(at) => Failure.bad_tune("line {at.line}, at {at.word}: {at.problem.advice}")
+      notation.NoNotes(_) => Failure.bad_tune("the tune has no notes to sing")
+      recording.TooLong(_) => Failure.too_long
+    }
   }
 }
 

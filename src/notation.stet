@@ -1,4 +1,5 @@
 // Reads and writes a tune, in the text that README.md describes.
+import ./recording
 import ./tune {
   Accidental, BeatsPerBar, Length, Letter, Meter, Note, Octave, Phrase, Pitch, Tempo, Tune,
   ticks_per_beat,
@@ -51,6 +52,11 @@ pub fn parse(text: Str) -> Tune {
         if word == "|" { line_of_last_bar = index + 1 }
         reader.add(word, index + 1) catch problem {
           fail Mistake { line: index + 1, word, problem }
+        }
+
+        // A small file's copies could fill the memory, long before the whole tune is measured.
+        if word.starts_with("=") and recording.is_past_saving(reader.ticks, reader.tune.tempo) {
+          fail recording.TooLong {}
         }
       }
     }

@@ -247,3 +247,9 @@ test "what's written reads back with the same phrases" (sample: Sample, marks: [
   song = (sample.marked(marks) else return).tune()
   expect parse(write(song)) == song
 }
+
+test "copies are only refused once no WAV could hold them" {
+  // At this tempo a WAV holds 4,057 beats, and each group sings the tune twice.
+  expect parse("tempo: 10\n[a C4:1000] r:28 =a") succeeds
+  expect parse("tempo: 10\n[a C4:1000] r:29 =a") fails recording.TooLong {}
+}

@@ -2,7 +2,7 @@
 // it, so no two groups can sing anything different.
 import io
 import ./score { Groups, Round }
-import ./tune { Tune, ticks_per_beat }
+import ./tune { Tempo, Tune, ticks_per_beat }
 import ./voice { sample_rate }
 
 const times_through = 2  // Twice, so that the wrap is heard.
@@ -41,6 +41,15 @@ pub fn length(song: Tune, round: Round) -> Frames {
 
   ticks = round.entry(round.groups - 1) + times_through * song.ticks()
   Frames.of(ticks * voice.samples_per_tick(song.tempo)) else fail TooLong {}
+}
+
+// Whether a tune that has come this far is too long for a WAV, however it goes on and is sung.
+pub fn is_past_saving(ticks: Int, tempo: Tempo) -> Bool {
+  claim if result {
+    44 + 4 * 2 * ticks * voice.samples_per_tick(tempo) > 0xffff_ffff
+  }
+
+  times_through * ticks * voice.samples_per_tick(tempo) > max_frames
 }
 
 pub fn Recording.new(song: Tune, round: Round) -> Recording {

@@ -59,6 +59,12 @@ printf 'tempo: 10\nC4 r:999 r:1000' | expect_exit 1 "$PROGRAM" - -g 2 -s 100 -o 
 expect_text err 'too long for a WAV'
 [ ! -e long.wav ]
 
+# Written out in full, this small file would be ten billion notes.
+{ echo '[a'; yes C4:1/24 | head -n 100000; echo ']'; yes =a | head -n 100000; } > copies
+expect_exit 1 "$PROGRAM" copies -o long.wav
+expect_text err 'too long for a WAV'
+[ ! -e long.wav ]
+
 expect_exit 2 "$PROGRAM" missing
 expect_text err 'no such file or folder'
 
