@@ -30,7 +30,7 @@ pub data NoNotes {}
 type OpenPhrase { name: Text, start: Size, line: Int }
 
 type Reader {
-  tune: Tune = Tune { notes: [] },
+  tune: Tune = Tune(),
   ticks: Int = 0,
   has_bar_line: Bool = false,
   bar_start: Int = 0,  // The tick of the latest bar line that was in the right place.
@@ -122,7 +122,7 @@ fn Reader.add(edit self, word: Str, line: Int) {
   if word.strip_prefix("=") is some(name) { return @add_copy(name) }
   note = parse_note(word)
   @ticks += note.ticks
-  @tune.notes.push(note)
+  @tune.add(note)
 }
 
 fn is_phrase_name(name: Str) -> Bool {
@@ -148,7 +148,7 @@ fn Reader.add_copy(edit self, name: Str) {
   phrase = @tune.phrases.first_where(each => each.name == name) else fail Problem.unknown_phrase
   for first in phrase.start..phrase.end {
     @ticks += @tune.notes[first].ticks
-    @tune.notes.push(Note { ..@tune.notes[first], copy_of: first })
+    @tune.add_copy(first)
   }
 }
 

@@ -158,7 +158,9 @@ test "what's written reads back the same" (sample: Sample) {
 }
 
 test "any note reads back the same" (pitch: Pitch, ticks: Length, is_locked: Bool, tempo: Tempo) {
-  song = Tune { notes: [Note { pitch, ticks, is_locked }], tempo }
+  var song = Tune()
+  song.tempo = tempo
+  song.add(Note { pitch, ticks, is_locked })
   expect parse(write(song)) == song
 }
 

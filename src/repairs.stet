@@ -8,7 +8,7 @@
 // which it's first sung.
 import ./score { Round }
 import ./spacings
-import ./tune { Note, Pitch, Tune }
+import ./tune { Pitch, Tune, with_pitch }
 
 const max_move = 4  // In semitones, which is a major third.
 
@@ -35,6 +35,12 @@ pub spec fn keeps_locked_notes(before: Tune, after: Tune) -> Bool {
   after.notes.size == before.notes.size and every i, note in before.notes {
     if note.is_locked { after.notes[i] == note }
   }
+}
+
+pub spec fn has_same_phrases(before: Tune, after: Tune) -> Bool {
+  after.phrases == before.phrases
+    and after.notes.size == before.notes.size
+    and every i, note in before.notes { after.notes[i].copy_of == note.copy_of }
 }
 
 // This note and every copy of it have changed, and no other note has.
@@ -100,21 +106,6 @@ fn allowed_move(original: Tune, current: Tune, at: Size, pitch: Pitch) -> Int? {
   if note.is_locked or note.copy_of is not none or current.notes.get(at) != note { return none }
   semitones = distance(try note.pitch, pitch)
   if 0 < semitones <= max_move { semitones } else { none }
-}
-
-pub fn with_pitch(take song: Tune, at: Size, pitch: Pitch) -> Tune {
-  require at < song.notes.size
-  claim result.meter == old song.meter and result.tempo == old song.tempo
-  claim result.notes.size == old song.notes.size and every i, note in old song.notes {
-    result.notes[i] == if i == at or note.copy_of == at { Note { ..note, pitch } } else { note }
-  }
-
-  song.notes[at].pitch = pitch
-  for edit note in song.notes {
-    if note.copy_of == at { note.pitch = pitch }
-  }
-
-  song
 }
 
 // The score after giving a note this pitch is at least `floor`, or else that change isn't allowed
@@ -239,6 +230,7 @@ pub spec fn is_allowed_repair(original: Tune, current: Tune, repair: Repair) -> 
 
 spec fn is_step(original: Tune, current: Tune, repair: Repair, round: Round) -> Bool {
   has_same_rhythm(current, repair.tune)
+    and has_same_phrases(current, repair.tune)
     and changes_only(current, repair.tune, repair.note)
     and is_allowed_repair(original, current, repair)
     and repair.score == score.of(repair.tune, round)
@@ -259,7 +251,10 @@ pub fn suggest(song: Tune, round: Round, max_changes: Size) -> Suggestions {
   claim every repair in result.made { has_same_rhythm(song, repair.tune) }
   claim every repair in result.made { keeps_locked_notes(song, repair.tune) }
 
-  // Each repair changes one note, reports its true score, and lowers the score.
+  // Copies stay copies, so by Tune's own claim they stay alike.
+  claim every repair in result.made { has_same_phrases(song, repair.tune) }
+
+  // Each repair changes one note and its copies, reports its true score, and lowers the score.
   claim every i, repair in result.made {
     before = if i == 0 { song } else { result.made[i - 1].tune }
     changes_only(before, repair.tune, repair.note)

@@ -227,11 +227,10 @@ test "either mend that the warning offers leaves a tune of whole bars" (
   last: tune.Length,
 ) {
   bar = meter.bar_ticks()
-  song = Tune {
-    notes: List.filled(each(0, 1, 3), tune.Note { pitch: none, ticks: bar })
-      + [tune.Note { pitch: none, ticks: last % (2 * bar) + 1 }],
-    meter: Meter { ..meter, pickup: meter.pickup % bar },
-  }
+  var song = Tune()
+  song.meter = Meter { ..meter, pickup: meter.pickup % bar }
+  for _ in 0..each(0, 1, 3) { song.add(tune.Note { pitch: none, ticks: bar }) }
+  song.add(tune.Note { pitch: none, ticks: last % (2 * bar) + 1 })
 
   var expected = List<Text>()
   for added in 1..bar {

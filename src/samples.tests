@@ -118,7 +118,11 @@ pub fn Marked.with_sound(self, full: Sample, at: Size, sound: Sound) -> Sample {
 
 // The same tune, with nothing to say where its phrases are.
 pub fn unmarked(song: Tune) -> Tune {
-  Tune { ..song, notes: song.notes.map(note => Note { ..note, copy_of: none }), phrases: [] }
+  var plain = Tune()
+  plain.meter = song.meter
+  plain.tempo = song.tempo
+  for note in song.notes { plain.add(Note { ..note, copy_of: none }) }
+  plain
 }
 
 // The score, and the ticks for which pairs of groups both sing, clash and are in unison.

@@ -50,11 +50,50 @@ pub data Meter { beats_per_bar: BeatsPerBar = 4, pickup: Size = 0 }
 pub data Phrase { name: Text, start: Size, end: Size }
 
 // `notes` is the tune written out in full, with every copy of a phrase.
-pub data Tune {
-  notes: List<Note>,
-  phrases: List<Phrase> = [],
-  meter: Meter = Meter {},
-  tempo: Tempo = 100,
+pub type Tune {
+  pub readonly notes: List<Note> = [],
+  pub phrases: List<Phrase> = [],
+  pub meter: Meter = Meter {},
+  pub tempo: Tempo = 100,
+}
+  // A copy always has the pitch, length and lock of its note, which is earlier and isn't a copy.
+  claim every at, note in @notes {
+    if note.copy_of is some(first) {
+      first < at and @notes[first] == Note { ..note, copy_of: none }
+    }
+  }
+
+Tune is Equal
+
+pub fn Tune.new() -> Tune { Tune {} }
+
+pub fn Tune.add(edit self, note: Note) {
+  require note.copy_of is none
+
+  @notes.push(note)
+}
+
+pub fn Tune.add_copy(edit self, first: Size) {
+  require first < @notes.size and @notes[first].copy_of is none
+
+  @notes.push(Note { ..@notes[first], copy_of: first })
+}
+
+// Changes a note along with all its copies.
+pub fn with_pitch(take song: Tune, at: Size, pitch: Pitch) -> Tune {
+  require at < song.notes.size and song.notes[at].copy_of is none
+  claim result.meter == old song.meter and result.tempo == old song.tempo
+  claim result.phrases == old song.phrases
+  claim result.notes.size == old song.notes.size and every i, note in old song.notes {
+    result.notes[i] == if i == at or note.copy_of == at { Note { ..note, pitch } } else { note }
+  }
+
+  song.notes[at].pitch = pitch
+  for edit note in song.notes {
+    if note.copy_of == at { note.pitch = pitch }
+  }
+
+  song
 }
 
 pub fn Tune.ticks(self) -> Int { @notes.sum(note => note.ticks) }
