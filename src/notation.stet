@@ -139,7 +139,7 @@ fn Reader.begin_phrase(edit self, name: Str, line: Int) {
 fn Reader.close_phrase(edit self) {
   open = @open_phrase.take() else fail Problem.stray_close
   if open.start == @tune.notes.size { fail Problem.empty_phrase }
-  @tune.phrases.push(Phrase { name: open.name, start: open.start, end: @tune.notes.size })
+  @tune.add_phrase(open.name, open.start)
 }
 
 fn Reader.add_copy(edit self, name: Str) {

@@ -52,7 +52,7 @@ pub data Phrase { name: Text, start: Size, end: Size }
 // `notes` is the tune written out in full, with every copy of a phrase.
 pub type Tune {
   pub readonly notes: List<Note> = [],
-  pub phrases: List<Phrase> = [],
+  pub readonly phrases: List<Phrase> = [],
   pub meter: Meter = Meter {},
   pub tempo: Tempo = 100,
 }
@@ -62,6 +62,8 @@ pub type Tune {
       first < at and @notes[first] == Note { ..note, copy_of: none }
     }
   }
+
+  claim @phrases.size > 0 or every note in @notes { note.copy_of is none }
 
 Tune is Equal
 
@@ -73,8 +75,13 @@ pub fn Tune.add(edit self, note: Note) {
   @notes.push(note)
 }
 
+// Makes a phrase of the notes from `start` on.
+pub fn Tune.add_phrase(edit self, name: Str, start: Size) {
+  @phrases.push(Phrase { name, start, end: @notes.size })
+}
+
 pub fn Tune.add_copy(edit self, first: Size) {
-  require first < @notes.size and @notes[first].copy_of is none
+  require @phrases.size > 0 and first < @notes.size and @notes[first].copy_of is none
 
   @notes.push(Note { ..@notes[first], copy_of: first })
 }
@@ -89,6 +96,7 @@ pub fn with_pitch(take song: Tune, at: Size, pitch: Pitch) -> Tune {
   }
 
   song.notes[at].pitch = pitch
+  if song.phrases.is_empty() { return song }  // The search for repairs calls this very often.
   for edit note in song.notes {
     if note.copy_of == at { note.pitch = pitch }
   }
