@@ -100,20 +100,51 @@ def listed_clashes(report):
         yield from ((pair, Fraction(int(points), len(pairs)), *rest) for pair in pairs)
 
 
-def check(chooser):
+def with_phrases(chooser, count):
+    """Lays out `count` notes as pieces: a template, and the written notes that it sings."""
+    pieces, phrases, at = [], {}, 0
+    while at < count:
+        size = min(chooser.randint(0, 3), count - at)
+        name = "abcdefghij"[len(phrases)]
+        if size:
+            phrases[name] = list(range(at, at + size))
+        for index in range(at, at + max(size, 1)):
+            pieces.append((f"[{name} " * (size > 0 and index == at) + "{}" + "]" * (index == at + size - 1), [index]))
+        at += max(size, 1)
+        if phrases and chooser.random() < 0.5:
+            name = chooser.choice(list(phrases))
+            pieces.append((f"={name}", phrases[name]))
+    return pieces
+
+
+def printed(pieces, notes, locks, per_bar, pickup):
+    text, sung, bars = "", 0, 0
+    for template, indexes in pieces:
+        name, length = notes[indexes[0]]
+        text += template.format(name + f":{Fraction(length, 24)}" * (length != 24) + locks[indexes[0]]) + " "
+        sung += sum(notes[index][1] for index in indexes)
+        if (sung - pickup) % (24 * per_bar) == 0:
+            bars += sung > pickup
+            text += "|\n" if sung > pickup and bars % 4 == 0 else "| "
+    return text.strip()
+
+
+def check(chooser, has_phrases):
     per_bar, groups = chooser.randint(1, 12), chooser.randint(2, 6)
     pitches = chooser.sample(list(KEYS), 6)
     notes = [(chooser.choice(pitches), chooser.choice([1, 8, 12, 24, 24, 36, 60])) for _ in range(9)]
     notes.append(("C4", 24 * groups))
     pickup = notes[0][1] if notes[0][1] < 24 * per_bar and chooser.random() < 0.5 else 0
     locks = [chooser.choice(["", "", "!"]) for _ in notes]
-    words = [f"{name}:{length}/24{lock}" for (name, length), lock in zip(notes, locks)]
+    pieces = with_phrases(chooser, len(notes)) if has_phrases else [("{}", [at]) for at in range(len(notes))]
+    order = [index for _, indexes in pieces for index in indexes]
+    words = [template.format(f"{notes[at][0]}:{notes[at][1]}/24{locks[at]}") for template, (at, *_) in pieces]
     tune = f"beats: {per_bar}\ntempo: 1000\n{words[0]} {'|' * bool(pickup)} {' '.join(words[1:])}"
     command = [os.environ["PROGRAM"], "-", "-g", str(groups), "-o", "/dev/null"]
     report = subprocess.run(command, input=tune, text=True, stdout=subprocess.PIPE, check=True).stdout
     context = f"{groups} groups:\n{tune}\n\n{report}"
 
-    ticks = ticks_of(notes, per_bar, pickup)
+    ticks = ticks_of([notes[at] for at in order], per_bar, pickup)
     rated = {s: rating(ticks, groups, s) for s in range(1, len(ticks)) if (groups - 1) * s * 24 < len(ticks)}
     assert {int(name.split()[0]): rest for name, *rest in table(report, "Unison")} == rated, context
     spacing = int(re.search(r"Best: a new group every (\d+)", report)[1])
@@ -127,13 +158,16 @@ def check(chooser):
     # Make each change at the place that the report gives.
     changes = table(report, "  Where")
     verdicts = [verdict(ticks, groups, spacing)]
-    for where, change, scores in changes:
-        index = next(tick.note for tick in ticks if place(tick) == where)
+    for where, change, scores, *also in changes:
+        index = order[next(tick.note for tick in ticks if place(tick) == where)]
+        starts = [next(run) for note, run in itertools.groupby(ticks, lambda tick: tick.note) if order[note] == index]
+        first, *copies = map(place, starts)
+        assert where == first and also == ["also " + ", ".join(copies)] * bool(copies), context
         before = int(rating(ticks, groups, spacing)[0])
         old, new = change.split(" to ")
         assert notes[index][0] == old and not locks[index], context
         notes[index] = (new, notes[index][1])
-        ticks = ticks_of(notes, per_bar, pickup)
+        ticks = ticks_of([notes[at] for at in order], per_bar, pickup)
         after = int(rating(ticks, groups, spacing)[0])
         assert scores == f"{before} to {after}" and after < before, context
         verdicts.append(verdict(ticks, groups, spacing))
@@ -144,15 +178,15 @@ def check(chooser):
     assert len(said) == len(openings) and all(map(str.startswith, said, openings)), context
 
     if changes:
-        written = report.split("with those changes:\n")[1].split("\n\n")[0].split()[4:]
-        parts = [re.fullmatch(r"([^:!]+):?([^!]*)(!?)", word).groups() for word in written if word != "|"]
-        assert [(name, Fraction(length or 1) * 24) for name, length, _ in parts] == notes, context
-        assert [lock for *_, lock in parts] == locks, context
+        written = report.split("with those changes:\n")[1].split("\n\n")[0]
+        assert written == f"beats: {per_bar}\ntempo: 1000\n{printed(pieces, notes, locks, per_bar, pickup)}", context
 
     listed = sorted(listed_clashes(report))
     assert listed == sorted(clashes(ticks, groups, spacing)), context
-    return len(changes), len(listed)
+    return changes, listed
 
 
-counts = [check(random.Random(seed)) for seed in range(150)]
-assert sum(1 for changes, listed in counts if changes and listed) > 50, "too few tunes had clashes"
+plain = [check(random.Random(seed), False) for seed in range(150)]
+assert sum(1 for changes, listed in plain if changes and listed) > 50, "too few tunes had clashes"
+phrased = [check(random.Random(seed), True) for seed in range(150)]
+assert sum(any(len(row) == 4 for row in changes) for changes, _ in phrased) > 50, "too few copies were changed"
