@@ -11,7 +11,7 @@ Does your tune work as a round? Give this command its notes and the number of gr
 |-|-|
 | `-g`, `--groups N` | How many groups sing. The default is 3. |
 | `-s`, `--spacing BEATS` | Repair and record this spacing, in place of the best one. |
-| `-c`, `--changes N` | Change at most this many notes. The default is 3, and 0 keeps the tune as written. |
+| `-c`, `--changes N` | Change at most this many notes, each with all its copies. The default is 3, and 0 keeps the tune as written. |
 | `-o`, `--out WAV` | Where to save the sound. The default is round.wav. Only an old WAV or an empty file is replaced, so a slip here can't cost you a tune. |
 
 It exits with 1 for a tune that it can't use, 2 for a wrong option, a file that it can't read or one that it won't replace, and 3 if it can't write.
@@ -29,6 +29,23 @@ It exits with 1 for a tune that it can't use, 2 for a wrong option, a file that 
 - `!` at the end locks a note, so that no repair changes it.
 - Bar lines are optional, but each one that you write has to fall at the end of a bar, which catches mistakes in the lengths. A short first bar is a pickup, and the last bar may be short too.
 
+## Repeated phrases
+
+Mark a phrase that repeats, and any change is made in all its copies, so it's still easy to teach by ear.
+
+    [jacques C4 D4 E4 C4] | =jacques | [dormez E4 F4 G4:2] | =dormez |
+
+- `[name` opens a phrase, which is sung where it stands. `]` closes it, and needs no spaces around it. A phrase may span bar lines, lines and comments, but can't be empty, or hold another phrase or a copy.
+- `=name` sings a copy, anywhere after the phrase has closed, as often as you like.
+- A name is letters from A to Z, and case matters. It can't be `r` or `R`, or another phrase's name.
+- A copy repeats the notes, rests and locks, but not the bar lines, so it may begin anywhere in a bar. Your bar lines are checked as if it were written out.
+
+The scores, places, clashes and WAV are those of the tune written out in full. A change is judged with every copy changed, and counts as one toward `--changes`. One copy is never changed alone, even if that would help, but repeats that you don't mark are. `tmp/main tunes/frere-jacques-phrases.txt` suggests these, and prints the changed tune with its phrases:
+
+      Where             Change    Clash score
+      bar 3 beat 2      F4 to D4  384 to 48    also bar 4 beat 2
+      bar 5 beat 2 1/2  F4 to G4  48 to 0      also bar 6 beat 2 1/2
+
 ## How clashes are scored
 
 The tune is a loop, so one group's beginning is heard against another's ending. For every pair of groups and every 24th of a beat, the score adds the interval's harshness times the beat's weight. Lower is better.
@@ -42,7 +59,7 @@ The tune is a loop, so one group's beginning is heard against another's ending. 
 
 Rests never clash, and any overlap counts. So a tune that's mostly rests may be best where the groups barely sing together. For two groups, `C4 D4 E4 F4 | G4 r:3 | r:4` is best at 4 beats, where they sing together for one beat in twelve. Listen to the WAV, and try another `--spacing`.
 
-A repair moves one unlocked note by up to a major third, to a pitch that the tune already uses. A change is skipped if it would make the round mostly unison, at the spacing in use, when it wasn't so just before. Each repair is the single change that helps most and isn't skipped, so a cleverer combination may exist.
+A repair moves one unlocked note, along with any copies of it, by up to a major third, to a pitch that the tune already uses. A change is skipped if it would make the round mostly unison, at the spacing in use, when it wasn't so just before. Each repair is the single change that helps most and isn't skipped, so a cleverer combination may exist.
 
 The report closes with a verdict on your tune. If any change is suggested, there are two, both at the spacing in use: "As written" and "With the changes".
 
@@ -54,14 +71,15 @@ The proofs begin with the tune as it was read. They end at the values that the r
 |-|-|-|
 | The score | It adds up every pair of groups over one whole loop, including the wrap, with exactly the weights above. | Which key on a keyboard a pitch is, though every pitch is tried. |
 | Spacings | Every spacing that fits is rated, with its true score and its true time in unison and in clashes. If any makes real harmony, so does the best, and none that does scores lower. Real harmony means that pairs of groups are on different notes, octaves aside, for more than half of the time that they both sing. | How ties are broken, and the order after the best. |
-| Repairs | A repair never changes the rhythm or a locked note, and lowers the total score. It moves one note by at most a major third, to a pitch of the tune, and no note moves twice. It never turns real harmony into mostly unison: a change that would is skipped. No other such change would have scored lower, unless it's skipped. Repairs only stop early when none would help or all that would are skipped, and the report is told which. | How ties are broken. |
+| Repairs | A repair never changes the rhythm or a locked note, and lowers the total score. It moves one note and all its copies, and nothing else, by at most a major third, to a pitch of the tune, and no note moves twice. It never turns real harmony into mostly unison: a change that would is skipped. No other such change would have scored lower, unless it's skipped. Repairs only stop early when none would help or all that would are skipped, and the report is told which. | How ties are broken. |
+| Phrases | A note that was read as a copy always has the same pitch, length and lock as the note that it copies. No repair changes the phrases, or which notes are copies. | That the right notes are read as copies. That `--changes 0` gives the same report and WAV as the tune written out in full. That the printed tune reads back with the same phrases. |
 | Clashes | Each moment at which any two groups clash is listed exactly once, and no other moment is. Each clash has the right groups, notes, places, length, interval and points, and is a wrap just when the group behind is a turn behind. The worst comes first, and they add up to the score. | |
 | The sound | Each note's sound fills exactly its place in the tune, and rests are silent. Every group sings that same sound twice, delayed by its entry, and nobody is cut off. Each frame is a weighted average of all the groups, from left to right, and can't clip. A recording is refused only if a WAV can't hold it. | That a tone is at the right frequency, the WAV's header, and that the blocks are all written, in order. The early refusal, before ranking, of a tune that's far too long. |
-| The command | The ranking and the changes are of your tune as it was read. So are the first verdict's figures, whatever `--changes` is. The report is given figures for a second verdict just when a change is suggested. Those, the recording and the list of clashes are of the repaired tune. All but the ranking are at the best spacing, or the one that you asked for. | Reading the options and the tune, including its bar lines. All that's printed, including the repaired tune and the verdicts' words. |
+| The command | The ranking and the changes are of your tune as it was read. So are the first verdict's figures, whatever `--changes` is. The report is given figures for a second verdict just when a change is suggested. Those, the recording and the list of clashes are of the repaired tune. All but the ranking are at the best spacing, or the one that you asked for. | Reading the options and the tune, including its bar lines and phrases. All that's printed, including the repaired tune and the verdicts' words. |
 | Your files | The only write to a file is the save of the WAV. It comes after a check has found that the old file is missing, is empty, begins as a WAV does, or isn't a plain file. | That no tune begins as a WAV does, and that such files are accepted. |
 
 The check on the old file is made on each run, just before the save, so it can't see a file that another program puts there afterward. The proofs are about runs that finish: apart from the mixer's arithmetic, they don't rule out a crash. Sums and indexes that aren't proved safe are checked at run time, and stop the program if they fail.
 
-Scores, rankings and repairs are also compared with a slow model on generated tunes. A script checks the built program's printed rankings, changes, clashes and verdicts against a second model, and another listens to its WAV.
+Scores, rankings and repairs are also compared with a slow model on generated tunes, and repairs on tunes with phrases too. A script checks the built program's printed rankings, changes, clashes and verdicts against a second model, and another listens to its WAV.
 
 A camp song takes well under a second. The time grows with the square of the tune's length: 2,000 beats for four groups take about 25 seconds. It also grows with the number of groups and of changes.

@@ -20,7 +20,7 @@ data Options {
   tune: cli.FileOrDash,  // the tune's notes, or - for standard input
   groups: Groups = 3,    // how many groups sing
   spacing: Spacing?,     // use this many beats between entries, in place of the best spacing
-  changes: Size = 3,     // change at most this many notes
+  changes: Size = 3,     // change at most this many notes, each with all its copies
   out: cli.File?,        // where to save the sound (round.wav by default)
 }
 
