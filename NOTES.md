@@ -1,7 +1,7 @@
 # Notes
 
 ## Open questions about the spec
-None.
+- Should `--save-tune` be able to replace a tune, such as the one that it saved last time? The ticket doesn't say, and rule 7 says that no tune is ever overwritten. So it's refused, and each new version needs a new name.
 
 ## Rules that must always hold
 1. Every group sings exactly the same notes and lengths, offset by its entry.
@@ -16,6 +16,8 @@ None.
 10. Every copy of a phrase has the same notes, whatever is changed.
 11. With `--changes 0`, I get the same report and WAV as for the tune written out in full.
 12. The printed tune reads back as the changed tune, with the same phrases.
+13. The saved tune is the one that the WAV sings.
+14. `--save-tune` changes nothing in the WAV, and nothing in the report but its last line.
 
 ## Other rules that a user would notice
 - The spacings are every whole number of beats that brings the last group in before the first has finished, with the same gap between each group and the next.
@@ -39,5 +41,7 @@ None.
 - A verdict is "a round" if pairs clash for at most 15% of the time that they both sing, and "a rough round" above that, unless it's mostly unison.
 - Percentages are rounded down, so a rough round that clashes for less than 16% is said to clash "just over 15%".
 - In the WAV, each group sings the repaired tune twice. The tempo is rounded to a whole number of samples for each 24th of a beat.
-- Only a WAV or an empty file at `--out` is replaced, and there's no option to force it.
+- Only a WAV or an empty file at `--out` or `--save-tune` is replaced, and there's no option to force it. A file that already holds exactly the tune to be saved is left alone, and counts as saved.
+- `--save-tune` can't name the WAV's own file, by any name. That's a wrong option.
+- The WAV is saved first, so it's there even if the tune's file is refused or can't be written.
 - Octaves run from 0 to 8, a bar has 1 to 64 beats, the tempo is 10 to 1,000, and a note lasts up to 1,000 beats, in whole 24ths. A round that's too long for a WAV, about 6.7 hours, is refused. A copy that makes it so is refused at once, before any later mistake is seen.
