@@ -1,4 +1,4 @@
-// The command: it reads the arguments and the tune, saves the WAV and prints the report.
+// The command: it reads the arguments and the tune, saves its files and prints the report.
 import cli
 import io
 import system
@@ -11,8 +11,8 @@ import ./score { Groups, Round, Spacing }
 import ./spacings { Rating }
 import ./tune { Tune }
 
-// The WAV is the only file that's written, and never over a tune, even one that wasn't read.
-claim never uses files except [files.read, io.save_with]
+// Nothing is ever written over a tune, even one that wasn't read. `save_new` replaces no file.
+claim never uses files except [files.read, io.save_new, io.save_with]
 claim before io.save_with(out, _, _) { last holds_no_tune(out) returned true }
 
 // Tests whether a tune works as a round.
@@ -22,6 +22,7 @@ data Options {
   spacing: Spacing?,     // use this many beats between entries, in place of the best spacing
   changes: Size = 3,     // change at most this many notes, each with all its copies
   out: cli.File?,        // where to save the sound (round.wav by default)
+  save_tune: cli.File?,  // also save the tune, with any changes, but never over another tune
 }
 
 Options is cli.Cli {
@@ -29,7 +30,8 @@ Options is cli.Cli {
   groups as "-g --groups N",
   spacing as "-s --spacing BEATS",
   changes as "-c --changes N",
-  out as "-o --out WAV"
+  out as "-o --out WAV",
+  save_tune as "-t --save-tune FILE"
 }
 
 // The ways that a run can fail. A Text is the message for the user.
@@ -38,6 +40,7 @@ type Failure =
   | too_long
   | out_is_tune
   | out_may_be_tune
+  | would_lose_tune
   | read_failed(Text)
   | write_failed(Text)
 
@@ -122,6 +125,20 @@ fn save_sound(song: Tune, round: Round, out: Path) -> Text {
   "Saved {out}: {sound.seconds().with_noun("second", "seconds")}, with group 1 on the left and group {round.groups} on the right.\n"
 }
 
+fn save_text(text: Str, path: Path) {
+  io.save_new(path, text) catch io.Error { reason: :exists, .. } { fail Failure.would_lose_tune }
+}
+
+// Returns the line that tells the user what was saved.
+fn save_tune(song: Tune, changes: Size, file: cli.File) -> Text {
+  save_text(notation.write(song), file.path()) catch io.Error(e) {
+    fail Failure.write_failed("{e}")
+  }
+
+  count = if changes == 0 { "no changes" } else { changes.with_noun("change", "changes") }
+  "Saved {file.text()}: the tune, with {count}.\n"  // A Path wouldn't always print as it was typed.
+}
+
 // Whether this is the round that was chosen, and the tune that was read with all its repairs made.
 spec fn is_outcome(options: Options, song: Tune, repaired: Tune, round: Round) -> Bool {
   choose_round(song, spacings.ranked(song, options.groups), options) returns chosen
@@ -180,7 +197,8 @@ fn run(options: Options) {
   round = choose_round(song, ratings, options)
   suggested = repairs.suggest(song, round, options.changes)
   repaired = repairs.applied(song, suggested.made)
-  saved = save_sound(repaired, round, out)
+  var saved = save_sound(repaired, round, out)
+  if options.save_tune is some(file) { saved += save_tune(repaired, suggested.made.size, file) }
 
   as_written = spacings.blend(score.timeline(song), round)
   with_changes = suggested.made.last().map(last => spacings.blend(score.timeline(last.tune), round))
@@ -208,6 +226,8 @@ fn main() -> u8 {
       :too_long => report_error(1, "the round is too long for a WAV, which holds about 6.7 hours")
       :out_is_tune => report_error(2, "the sound would overwrite the tune, so choose another --out")
       :out_may_be_tune => report_error(2, "--out isn't a WAV and may be a tune, so choose another")
+      :would_lose_tune =>
+        report_error(2, "--save-tune would overwrite what may be a tune, so choose a new name")
       :read_failed(message) => report_error(2, message)
       :write_failed(message) => report_error(3, message)
     }

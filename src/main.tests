@@ -636,3 +636,339 @@ test "with --changes 0, phrases make no difference" (sample: Sample, marks: [Mar
     expect read_file_bytes("round.wav") == (sound else [])
   })
 }
+
+test "the changed tune is saved with its phrases, and needs no more changes" with scenarios {
+  with_tool(() => {
+    text = """
+      # Frère Jacques (traditional), with each phrase marked so that its repeat stays the same
+      beats: 4
+      tempo: 120
+
+      [jacques C4 D4 E4 C4] | =jacques |
+      [dormez E4 F4 G4:2] | =dormez |
+      [matines G4:1/2 A4:1/2 G4:1/2 F4:1/2 E4 C4] | =matines |
+      [ding C4 G3 C4:2] | =ding |
+      """
+    write_file("frere.txt", "{text}\n")
+    first = """
+      The tune has 32 notes and lasts 32 beats, 4 to a bar.
+
+      Entry spacings for 3 groups, best first:
+        Spacing            Clash score  Clashing  Unison
+        8 beats (2 bars)           384        8%     25%
+        12 beats (3 bars)          384        8%     25%
+        14 beats                   492        7%     29%
+        10 beats                   516        9%     20%
+        6 beats                    900       15%     25%
+        15 beats                  1080       14%     14%
+        2 beats                   1164       17%     33%
+        13 beats                  1296       15%     17%
+        11 beats                  1416       14%     15%
+        9 beats                   1560       16%     17%
+        5 beats                   1992       20%     25%
+        7 beats                   2136       19%     16%
+        3 beats                   2400       23%     25%
+        1 beat                    2712       28%     26%
+        4 beats (1 bar)            240        4%     50%  mostly unison
+
+      Best: a new group every 8 beats (2 bars).
+
+      Suggested changes, for every group to sing:
+        Where             Change    Clash score
+        bar 3 beat 2      F4 to D4  384 to 48    also bar 4 beat 2
+        bar 5 beat 2 1/2  F4 to G4  48 to 0      also bar 6 beat 2 1/2
+
+      The tune with those changes:
+      beats: 4
+      tempo: 120
+      [jacques C4 D4 E4 C4] | =jacques | [dormez E4 D4 G4:2] | =dormez |
+      [matines G4:1/2 A4:1/2 G4:1/2 G4:1/2 E4 C4] | =matines | [ding C4 G3 C4:2] | =ding |
+
+      No clashes remain.
+
+      As written, it makes a round: two groups clash 8% of the time, which passes by easily.
+      With the changes, it makes a round, with no clashes at all!
+      Saved round.wav: 41 seconds, with group 1 on the left and group 3 on the right.
+      Saved better.txt: the tune, with 2 changes.
+      """
+    expect run_command("frere.txt -g 3 -t better.txt") == CommandResult { stdout: "{first}\n" }
+
+    better = """
+      beats: 4
+      tempo: 120
+      [jacques C4 D4 E4 C4] | =jacques | [dormez E4 D4 G4:2] | =dormez |
+      [matines G4:1/2 A4:1/2 G4:1/2 G4:1/2 E4 C4] | =matines | [ding C4 G3 C4:2] | =ding |
+      """
+    expect read_file("better.txt") == "{better}\n"
+
+    second = """
+      The tune has 32 notes and lasts 32 beats, 4 to a bar.
+
+      Entry spacings for 3 groups, best first:
+        Spacing            Clash score  Clashing  Unison
+        8 beats (2 bars)             0        0%     29%
+        12 beats (3 bars)            0        0%     29%
+        2 beats                    768       11%     35%
+        10 beats                   912       13%     22%
+        6 beats                    960       14%     28%
+        14 beats                  1008       14%     30%
+        15 beats                  1632       18%     15%
+        11 beats                  1704       19%     17%
+        7 beats                   1752       19%     18%
+        13 beats                  1824       20%     18%
+        3 beats                   1824       20%     27%
+        1 beat                    1872       21%     26%
+        9 beats                   1992       22%     17%
+        5 beats                   1992       23%     25%
+        4 beats (1 bar)              0        0%     54%  mostly unison
+
+      Best: a new group every 8 beats (2 bars).
+
+      No changes are needed.
+
+      No clashes remain.
+
+      It makes a round, with no clashes at all!
+      Saved round.wav: 41 seconds, with group 1 on the left and group 3 on the right.
+      Saved final.txt: the tune, with no changes.
+      """
+    expect run_command("better.txt -g 3 -s 8 --save-tune final.txt")
+      == CommandResult { stdout: "{second}\n" }
+    expect read_file("final.txt") == "{better}\n"
+  })
+}
+
+test "I can take one change at a time, and go on from the saved tune" with scenarios {
+  with_tool(() => {
+    text = "# Evening song\nbeats: 3\nG3! | [call C4:1.5 D4:0.5 E4!] | F4 E4 D4 | =call | # home\nD4 B3 r | C4:2\n"
+    first = """
+      The tune has 13 notes and lasts 15 beats, 3 to a bar, with a pickup of 1 beat.
+
+      Entry spacings for 2 groups, best first:
+        Spacing            Clash score  Clashing  Unison
+        6 beats (2 bars)           216       15%     34%
+        9 beats (3 bars)           216       15%     34%
+        2 beats                    324       15%     23%
+        13 beats                   324       15%     23%
+        4 beats                    432       30%     23%
+        11 beats                   432       30%     23%
+        7 beats                    576       42%     15%
+        8 beats                    576       42%     15%
+        3 beats (1 bar)            636       53%     11%
+        12 beats (4 bars)          636       53%     11%
+        5 beats                    672       42%      7%
+        10 beats                   672       42%      7%
+        1 beat                     768       53%     15%
+        14 beats                   768       53%     15%
+
+      Best: a new group every 6 beats (2 bars).
+      Using 3 beats (1 bar), as you asked.
+
+      Suggested changes, for every group to sing:
+        Where         Change    Clash score
+        bar 4 beat 1  D4 to C4  636 to 396
+      More may help: raise --changes to see.
+
+      The tune with those changes:
+      beats: 3
+      tempo: 100
+      G3! | [call C4:3/2 D4:1/2 E4!] | F4 E4 D4 | =call | C4 B3 r |
+      C4:2
+
+      7 clashes remain, for a score of 396:
+        Score  Groups  Group ahead           Group behind          Clash
+          108  1+2     C4, bar 5 beat 2      B3, bar 4 beat 2      minor second for 1 beat
+           72  1+2     D4, bar 2 beat 3      E4, bar 1 beat 3      major second for 1 beat
+           72  1+2     E4, bar 3 beat 3      D4, bar 2 beat 3      major second for 1 beat
+           72  1+2     B3, bar 4 beat 2      C4, bar 3 beat 2      minor second for 1/2 beat
+           24  1+2     D4, bar 1 beat 2 1/2  C4, bar 5 beat 2 1/2  major second for 1/2 beat  (wrap)
+           24  1+2     E4, bar 2 beat 2 1/2  D4, bar 1 beat 2 1/2  major second for 1/2 beat
+           24  1+2     D4, bar 3 beat 2 1/2  E4, bar 2 beat 2 1/2  major second for 1/2 beat
+      (wrap): the group ahead has started the tune again.
+
+      As written, it makes a rough round: two groups clash 53% of the time.
+      With the changes, it makes a rough round: two groups clash 38% of the time.
+      Saved round.wav: 20 seconds, with group 1 on the left and group 2 on the right.
+      Saved one.txt: the tune, with 1 change.
+      """
+    expect run_command("- -g 2 -s 3 -c 1 --save-tune one.txt", input: text)
+      == CommandResult { stdout: "{first}\n" }
+    expect read_file("one.txt")
+      == "beats: 3\ntempo: 100\nG3! | [call C4:3/2 D4:1/2 E4!] | F4 E4 D4 | =call | C4 B3 r |\nC4:2\n"
+
+    second = """
+      The tune has 13 notes and lasts 15 beats, 3 to a bar, with a pickup of 1 beat.
+
+      Entry spacings for 2 groups, best first:
+        Spacing            Clash score  Clashing  Unison
+        6 beats (2 bars)            96        7%     42%
+        9 beats (3 bars)            96        7%     42%
+        2 beats                    252       15%     23%
+        13 beats                   252       15%     23%
+        7 beats                    384       34%     15%
+        8 beats                    384       34%     15%
+        3 beats (1 bar)            396       38%     26%
+        12 beats (4 bars)          396       38%     26%
+        4 beats                    432       30%     23%
+        11 beats                   432       30%     23%
+        5 beats                    552       34%      7%
+        10 beats                   552       34%      7%
+        1 beat                     828       53%     15%
+        14 beats                   828       53%     15%
+
+      Best: a new group every 6 beats (2 bars).
+      Using 3 beats (1 bar), as you asked.
+
+      Suggested changes, for every group to sing:
+        Where         Change    Clash score
+        bar 4 beat 2  B3 to G3  396 to 216
+      More may help: raise --changes to see.
+
+      The tune with those changes:
+      beats: 3
+      tempo: 100
+      G3! | [call C4:3/2 D4:1/2 E4!] | F4 E4 D4 | =call | C4 G3 r |
+      C4:2
+
+      5 clashes remain, for a score of 216:
+        Score  Groups  Group ahead           Group behind          Clash
+           72  1+2     D4, bar 2 beat 3      E4, bar 1 beat 3      major second for 1 beat
+           72  1+2     E4, bar 3 beat 3      D4, bar 2 beat 3      major second for 1 beat
+           24  1+2     D4, bar 1 beat 2 1/2  C4, bar 5 beat 2 1/2  major second for 1/2 beat  (wrap)
+           24  1+2     E4, bar 2 beat 2 1/2  D4, bar 1 beat 2 1/2  major second for 1/2 beat
+           24  1+2     D4, bar 3 beat 2 1/2  E4, bar 2 beat 2 1/2  major second for 1/2 beat
+      (wrap): the group ahead has started the tune again.
+
+      As written, it makes a rough round: two groups clash 38% of the time.
+      With the changes, it makes a rough round: two groups clash 26% of the time.
+      Saved two.wav: 20 seconds, with group 1 on the left and group 2 on the right.
+      Saved two.txt: the tune, with 1 change.
+      """
+    expect run_command("one.txt -g 2 -s 3 -c 1 -o two.wav -t two.txt")
+      == CommandResult { stdout: "{second}\n" }
+    expect read_file("two.txt")
+      == "beats: 3\ntempo: 100\nG3! | [call C4:3/2 D4:1/2 E4!] | F4 E4 D4 | =call | C4 G3 r |\nC4:2\n"
+  })
+}
+
+test "with no changes, the tune is saved as written, in the printed form" with scenarios {
+  with_tool(() => {
+    write_file("songs/plain.txt", "C4 D4 E4 F4 G4 A4 G4:2\n")
+    expected = """
+      The tune has 7 notes and lasts 8 beats, 4 to a bar.
+
+      Entry spacings for 2 groups, best first:
+        Spacing          Clash score  Clashing  Unison
+        2 beats                   72       12%     12%
+        6 beats                   72       12%     12%
+        3 beats                   96       12%     12%
+        5 beats                   96       12%     12%
+        4 beats (1 bar)          144       25%      0%
+        1 beat                   696       75%     12%
+        7 beats                  696       75%     12%
+
+      Best: a new group every 2 beats.
+      Whole bars are easier to cue, and the best of those is 4 beats (1 bar).
+      Using 1 beat, as you asked.
+
+      No changes were tried.
+
+      6 clashes remain, for a score of 696:
+        Score  Groups  Group ahead       Group behind      Clash
+          144  1+2     F4, bar 1 beat 4  E4, bar 1 beat 3  minor second for 1 beat
+          120  1+2     D4, bar 1 beat 2  C4, bar 1 beat 1  major second for 1 beat
+          120  1+2     G4, bar 2 beat 1  F4, bar 1 beat 4  major second for 1 beat
+          120  1+2     A4, bar 2 beat 2  G4, bar 2 beat 1  major second for 1 beat
+           96  1+2     E4, bar 1 beat 3  D4, bar 1 beat 2  major second for 1 beat
+           96  1+2     G4, bar 2 beat 3  A4, bar 2 beat 2  major second for 1 beat
+
+      It makes a rough round: two groups clash 75% of the time.
+      Saved round.wav: 11 seconds, with group 1 on the left and group 2 on the right.
+      Saved songs/copy.txt: the tune, with no changes.
+      """
+    expect run_command("songs/plain.txt -g 2 -s 1 -c 0 -t songs/copy.txt")
+      == CommandResult { stdout: "{expected}\n" }
+    expect read_file("songs/copy.txt") == "beats: 4\ntempo: 100\nC4 D4 E4 F4 | G4 A4 G4:2 |\n"
+  })
+}
+
+test "the tune is saved whatever the reason that nothing was changed" with scenarios {
+  with_tool(() => {
+    notes = each("C4 E4", "C4! D4!", "C4 D4")
+    expect run_command("- -g 2 -t new.txt", input: "{notes} # mine").stdout
+      .ends_with("right.\nSaved new.txt: the tune, with no changes.\n")
+    expect read_file("new.txt") == "beats: 4\ntempo: 100\n{notes}\n"
+  })
+}
+
+test "the saved tune's file is named as I gave it" with scenarios {
+  with_tool(() => {
+    name = each("./new.txt", "././new.txt", "my frère.txt")
+    expect run_command("tune -c 0 -t '{name}'").stdout
+      .ends_with("\nSaved {name}: the tune, with no changes.\n")
+  })
+}
+
+test "a bad tune or a wrong option saves neither file" with scenarios {
+  with_tool(() => {
+    expect run_command("- -g 2 -t new.txt", input: "C4 D4 H4 F4\n")
+      == refusal(1, "line 1, at H4: expected a note such as C4, F#4 or Bb3, or r for a rest")
+    expect run_command("tune -g 9 -t new.txt").exit_code == 1
+    expect run_command("tune {each("-t -", "-t ''", "-t", "-t new.txt -g 1")}").exit_code == 2
+    expect run_command("new.txt -g 2") == refusal(2, `"new.txt": no such file or folder`)
+    expect read_file_bytes("round.wav") is none
+  })
+}
+
+test "there's no report if either file can't be saved" with scenarios {
+  with_tool(() => {
+    text = "C4 D4 E4 F4 G4 A4 G4:2\n"
+    expect run_command("- -g 2 -t nowhere/new.txt", input: text)
+      == refusal(3, `"nowhere/new.txt": no such file or folder`)
+    expect run_command("- -g 2 -t new.txt -o nowhere/a.wav", input: text)
+      == refusal(3, `"nowhere/a.wav": no such file or folder`)
+  })
+}
+
+test "saving the tune never overwrites mine, another, or one that was saved before" with scenarios {
+  with_tool(() => {
+    write_file("other", "C4 H4 # not finished")
+    expect run_command("- -t earlier", input: "tempo: 1000\nC4 E4 G4").exit_code == 0
+    name = each("tune", "./tune", "other", "earlier")
+    contents = read_file(name) else panic("no {name}")
+    expect run_command("{each("tune", "-")} -t {name}", input: scale)
+      == refusal(2, "--save-tune would overwrite what may be a tune, so choose a new name")
+    expect read_file(name) == contents
+  })
+}
+
+test "the WAV sings the saved tune, and saving it only adds a line" (
+  sample: Sample,
+  marks: [Mark; 6],
+) with scenarios {
+  with_tool(() => {
+    marked = sample.marked(marks) else return
+    text = "tempo: 1000\n{marked.text}"
+    best = spacings.ranked(marked.tune(), sample.groups).first() else return
+    without = run_command("- -g {sample.groups}", input: text).stdout
+    sound = read_file_bytes("round.wav") else panic("no WAV")
+    write_file("round.wav", "")
+
+    count = ["no changes", "1 change", "2 changes", "3 changes"][
+      repairs.suggest(marked.tune(), best.round, 3).made.size
+    ]
+    expect run_command("- -g {sample.groups} -t saved", input: text)
+      == CommandResult { stdout: "{without}Saved saved: the tune, with {count}.\n" }
+    expect read_file_bytes("round.wav") == sound
+
+    saved = read_file("saved") else panic("no tune")
+    if count == "no changes" {
+      expect notation.parse(saved) == notation.parse(text)
+    } else {
+      expect without.contains("\nThe tune with those changes:\n{saved}\n")
+    }
+
+    _ = run_command("saved -g {sample.groups} -s {best.round.spacing} -c 0 -o again.wav")
+    expect read_file_bytes("again.wav") == sound
+  })
+}
