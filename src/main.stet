@@ -12,7 +12,8 @@ import ./spacings { Rating }
 import ./tune { Tune }
 
 // Nothing is ever written over a tune, even one that wasn't read. `save_new` replaces no file.
-claim never uses files except [files.read, io.save_new, io.save_with]
+claim never uses files except [files.read, io.save, io.save_new, io.save_with]
+claim before io.save(path, _, _) { last holds_no_tune(path) returned true }
 claim before io.save_with(out, _, _) { last holds_no_tune(out) returned true }
 
 // Tests whether a tune works as a round.
@@ -41,6 +42,7 @@ type Failure =
   | out_is_tune
   | out_may_be_tune
   | would_lose_tune
+  | one_file_for_both
   | read_failed(Text)
   | write_failed(Text)
 
@@ -125,18 +127,37 @@ fn save_sound(song: Tune, round: Round, out: Path) -> Text {
   "Saved {out}: {sound.seconds().with_noun("second", "seconds")}, with group 1 on the left and group {round.groups} on the right.\n"
 }
 
-fn save_text(text: Str, path: Path) {
-  io.save_new(path, text) catch io.Error { reason: :exists, .. } { fail Failure.would_lose_tune }
+fn already_holds(path: Path, text: Str) -> Bool {
+  io.stat(path) is some(found)
+    and found.kind is :file
+    and found.size == text.size
+    and io.read(path) == text.bytes
 }
 
-// Returns the line that tells the user what was saved.
-fn save_tune(song: Tune, changes: Size, file: cli.File) -> Text {
-  save_text(notation.write(song), file.path()) catch io.Error(e) {
-    fail Failure.write_failed("{e}")
+fn save_text(text: Str, path: Path) {
+  // Trying this first means that two runs can't both find the name free.
+  io.save_new(path, text) catch io.Error { reason: :exists, .. } {
+    if already_holds(path, text) { return }
+    if not holds_no_tune(path) { fail Failure.would_lose_tune }
+    io.save(path, text)
   }
+}
 
-  count = if changes == 0 { "no changes" } else { changes.with_noun("change", "changes") }
-  "Saved {file.text()}: the tune, with {count}.\n"  // A Path wouldn't always print as it was typed.
+// Unlike `io.is_same_file`, this also works on files that don't exist yet.
+fn is_one_file(first: Path, second: Path) -> Bool {
+  io.is_same_file(first, second) or (io.is_within(first, second) and io.is_within(second, first))
+}
+
+// Fails if the tune would be saved over the WAV.
+fn check_apart(path: Path, out: Path) {
+  is_same = is_one_file(path, out) catch e { fail Failure.write_failed("{e}") }
+  if is_same { fail Failure.one_file_for_both }
+}
+
+fn save_tune(song: Tune, path: Path, out: Path) {
+  // Some names only turn out to be the WAV's once it's there, as on a disk that ignores case.
+  check_apart(path, out)
+  save_text(notation.write(song), path) catch io.Error(e) { fail Failure.write_failed("{e}") }
 }
 
 // Whether this is the round that was chosen, and the tune that was read with all its repairs made.
@@ -189,6 +210,7 @@ fn run(options: Options) {
 
   out: Path = if options.out is some(file) { file.path() } else { "round.wav" }
   song = read_tune(options.tune.path(), out)
+  if options.save_tune is some(file) { check_apart(file.path(), out) }
 
   // Ranking a huge tune is slow, so don't start if even the shortest round couldn't be saved.
   _ = recording.length(song, Round { groups: 2, spacing: 1 }) catch _ { fail Failure.too_long }
@@ -198,7 +220,10 @@ fn run(options: Options) {
   suggested = repairs.suggest(song, round, options.changes)
   repaired = repairs.applied(song, suggested.made)
   var saved = save_sound(repaired, round, out)
-  if options.save_tune is some(file) { saved += save_tune(repaired, suggested.made.size, file) }
+  if options.save_tune is some(file) {
+    save_tune(repaired, file.path(), out)
+    saved += report.saved_tune(file.text(), suggested.made.size)  // A Path prints without any /./
+  }
 
   as_written = spacings.blend(score.timeline(song), round)
   with_changes = suggested.made.last().map(last => spacings.blend(score.timeline(last.tune), round))
@@ -228,6 +253,8 @@ fn main() -> u8 {
       :out_may_be_tune => report_error(2, "--out isn't a WAV and may be a tune, so choose another")
       :would_lose_tune =>
         report_error(2, "--save-tune would overwrite what may be a tune, so choose a new name")
+      :one_file_for_both =>
+        report_error(2, "the tune would overwrite the sound, so choose another --save-tune")
       :read_failed(message) => report_error(2, message)
       :write_failed(message) => report_error(3, message)
     }

@@ -1,6 +1,7 @@
 // These tests run the real main on a simulated machine.
 import server/scenarios {
-  CommandResult, check_all_or_nothing, read_file, read_file_bytes, run_command, write_file,
+  CommandResult, check_all_or_nothing, check_concurrent, read_file, read_file_bytes, run_command,
+  write_file,
 }
 import ./samples { Mark, Sample }
 
@@ -970,5 +971,58 @@ test "the WAV sings the saved tune, and saving it only adds a line" (
 
     _ = run_command("saved -g {sample.groups} -s {best.round.spacing} -c 0 -o again.wav")
     expect read_file_bytes("again.wav") == sound
+  })
+}
+
+const triad = "beats: 4\ntempo: 1000\nC4 E4 G4\n"
+
+test "the saved tune replaces a WAV or an empty file, and may be there already" with scenarios {
+  with_tool(() => {
+    (contents, is_saved) = each(
+      ("", true),
+      ("RIFFsizeWAVE and the rest", true),
+      ("beats: 4\ntempo: 1000\nC4 E4 G4\n", true),
+      ("beats: 4\ntempo: 1000\nC4 E4 A4\n", false),
+      ("beats: 4\ntempo: 1000\nC4 E4 G4\n# mine", false),
+      ("RIFFsizeAVI and the rest", false),
+    )
+    write_file("old", contents)
+    expect run_command("- -t old", input: triad).exit_code == if is_saved { 0 } else { 2 }
+    expect read_file("old") == if is_saved { triad } else { contents }
+  })
+}
+
+test "the tune and the sound can't share a file" with scenarios {
+  with_tool(() => {
+    if each(false, true) {
+      _ = run_command("- -o both", input: triad)
+      _ = run_command("-", input: triad)
+    }
+
+    before = (read_file_bytes("round.wav"), read_file_bytes("both"))
+    expect run_command("tune {each("-t round.wav", "-t ./round.wav", "-t both -o ./both")}")
+      == refusal(2, "the tune would overwrite the sound, so choose another --save-tune")
+    expect (read_file_bytes("round.wav"), read_file_bytes("both")) == before
+  })
+}
+
+test "of two runs that save different tunes under one new name, one is refused" with scenarios {
+  with_tool(() => {
+    check_concurrent(
+      "- -g 2 -o /dev/null -t new.txt",
+      "- -g 2 -o /dev/null -t new.txt",
+      first_input: "tempo: 1000\nC4 E4:1/8",
+      second_input: "tempo: 1000\nC4 G4:1/8",
+    )
+  })
+}
+
+test "a crash never leaves half a tune, and the command can be run again" with scenarios {
+  with_tool(() => {
+    // The two files are saved one after the other, so this starts with the WAV already there.
+    text = "tempo: 1000\nC4 E4:1/8"
+    _ = run_command("- -g 2", input: text)
+    if each(false, true) { write_file("new.txt", "") }
+    check_all_or_nothing("- -g 2 -t new.txt", input: text)
   })
 }

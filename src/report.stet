@@ -198,6 +198,11 @@ pub fn verdicts(written: Blend, repaired: Blend?) -> Text {
 
 fn uncapitalized(sentence: Str) -> Text { "{sentence[..1].lower_ascii()}{sentence[1..]}" }
 
+pub fn saved_tune(file_name: Str, change_count: Size) -> Text {
+  count = if change_count == 0 { "no changes" } else { change_count.with_noun("change", "changes") }
+  "Saved {file_name}: the tune, with {count}.\n"
+}
+
 test "the verdict turns at 15%" {
   expect verdict(Blend { together: 100, clashing: 15 }).starts_with("It makes a round:")
   expect verdict(Blend { together: 100, clashing: 16 }).starts_with("It makes a rough round:")

@@ -54,6 +54,30 @@ cmp round.wav redirected.wav
 cat tune | expect_exit 0 "$PROGRAM" - -o redirected.wav
 cat tune | expect_exit 0 "$PROGRAM" - -o /dev/null
 
+# --save-tune doesn't overwrite the tune either, by any name or however it's read.
+for name in tune link hard_link; do
+  expect_exit 2 "$PROGRAM" tune -t $name
+  expect_text err 'may be a tune'
+  expect_exit 2 "$PROGRAM" - -t $name < tune
+  cat tune | expect_exit 2 "$PROGRAM" - -t $name
+done
+cmp tune original
+
+# Nor the WAV, even by a link that leads nowhere until the WAV is saved.
+ln -s fresh.wav link_to_wav
+expect_exit 2 "$PROGRAM" tune -o fresh.wav -t link_to_wav
+expect_text err 'would overwrite the sound'
+cmp round.wav fresh.wav
+
+# A file that holds this very tune already is left alone.
+expect_exit 0 "$PROGRAM" tune -t saved
+ln saved same_saved
+expect_exit 0 "$PROGRAM" tune --save-tune saved
+[ saved -ef same_saved ]
+expect_exit 0 "$PROGRAM" tune -t /dev/null
+expect_exit 3 "$PROGRAM" tune -t nowhere/saved
+[ ! -s out ]
+
 # Twice through, this tune just fits in a WAV, but not with 100 beats before the second group.
 printf 'tempo: 10\nC4 r:999 r:1000' | expect_exit 1 "$PROGRAM" - -g 2 -s 100 -o long.wav
 expect_text err 'too long for a WAV'
@@ -70,3 +94,4 @@ expect_text err 'no such file or folder'
 
 expect_exit 0 "$PROGRAM" --help
 expect_text out usage
+expect_text out '-t, --save-tune FILE'
