@@ -167,6 +167,11 @@ spec fn is_outcome(options: Options, song: Tune, repaired: Tune, round: Round) -
     and repaired == repairs.applied(song, repairs.suggest(song, round, options.changes).made)
 }
 
+spec fn writes_what_was_sung(text: [u8]) -> Bool {
+  Recording.new called
+    and every Recording.new(sung, _) returned _ { text == notation.write(sung).bytes }
+}
+
 fn run(options: Options) {
   // The WAV and the list of clashes are both of that tune and that round.
   claim before Recording.new(sung, round) {
@@ -176,6 +181,14 @@ fn run(options: Options) {
   claim before report.clash_list(listed, round, found) {
     found == clashes.find(listed, round)
       and any read_tune(_, _) returned song { is_outcome(options, song, listed, round) }
+  }
+
+  // The text that's saved is written from the tune that was recorded, after the WAV.
+  claim before io.save_new(_, text, _) { io.save_with returned _ and writes_what_was_sung(text) }
+  claim before io.save(_, text, _) { io.save_with returned _ and writes_what_was_sung(text) }
+  claim if options.save_tune is none { io.save_new never called and io.save never called }
+  claim if succeeds and options.save_tune is not none {
+    io.save_new returned _ or io.save returned _ or already_holds returned true
   }
 
   // The ranking and the changes begin from the tune as it was read.
