@@ -13,6 +13,7 @@ Does your tune work as a round? Give this command its notes and the number of gr
 | `-s`, `--spacing BEATS` | Repair and record this spacing, in place of the best one. |
 | `-c`, `--changes N` | Change at most this many notes, each with all its copies. The default is 3, and 0 keeps the tune as written. |
 | `-o`, `--out WAV` | Where to save the sound. The default is round.wav. Only an old WAV or an empty file is replaced, so a slip here can't cost you a tune. |
+| `-t`, `--save-tune FILE` | Also save the tune that the WAV sings, with any changes. There's no default. It never replaces a tune, so give each version a new name. |
 
 It exits with 1 for a tune that it can't use, 2 for a wrong option, a file that it can't read or one that it won't replace, and 3 if it can't write.
 
@@ -46,6 +47,17 @@ The scores, places, clashes and WAV are those of the tune written out in full. A
       bar 3 beat 2      F4 to D4  384 to 48    also bar 4 beat 2
       bar 5 beat 2 1/2  F4 to G4  48 to 0      also bar 6 beat 2 1/2
 
+## Going on from the changed tune
+
+Take a change, listen, and then go on from there:
+
+    tmp/main tunes/frere-jacques-phrases.txt -c 1 -t one.txt
+    tmp/main one.txt -s 8 -c 1 -t two.txt
+
+The file holds the lines under "The tune with those changes:", so it has your phrases and locks, but not your comments. If no change is suggested, it holds the tune as written, in that same form. The report's last line names the file and counts the changes.
+
+As with `--out`, only an old WAV or an empty file is replaced. That protects the tune that was read, and those that you saved earlier. A file that already holds exactly this text is left alone, so you can run a command again. The tune and the WAV can't share a file. If either isn't saved, there's no report, but the WAV may be there, since it's saved first.
+
 ## How clashes are scored
 
 The tune is a loop, so one group's beginning is heard against another's ending. For every pair of groups and every 24th of a beat, the score adds the interval's harshness times the beat's weight. Lower is better.
@@ -65,7 +77,7 @@ The report closes with a verdict on your tune. If any change is suggested, there
 
 ## What's proved, and what's only tested
 
-The proofs begin with the tune as it was read. They end at the values that the report is given, and at the blocks of samples that go into the WAV.
+The proofs begin with the tune as it was read. They end at the values that the report is given, at the blocks of samples that go into the WAV, and at the text that's handed over to be saved.
 
 | | Proved, for every tune | Only tested |
 |-|-|-|
@@ -76,9 +88,10 @@ The proofs begin with the tune as it was read. They end at the values that the r
 | Clashes | Each moment at which any two groups clash is listed exactly once, and no other moment is. Each clash has the right groups, notes, places, length, interval and points, and is a wrap just when the group behind is a turn behind. The worst comes first, and they add up to the score. | |
 | The sound | Each note's sound fills exactly its place in the tune, and rests are silent. Every group sings that same sound twice, delayed by its entry, and nobody is cut off. Each frame is a weighted average of all the groups, from left to right, and can't clip. A recording is refused only if a WAV can't hold it. | That a tone is at the right frequency, the WAV's header, and that the blocks are all written, in order. The early refusal, before ranking, of a tune that's far too long. |
 | The command | The ranking and the changes are of your tune as it was read. So are the first verdict's figures, whatever `--changes` is. The report is given figures for a second verdict just when a change is suggested. Those, the recording and the list of clashes are of the repaired tune. All but the ranking are at the best spacing, or the one that you asked for. | Reading the options and the tune, including its bar lines and phrases. All that's printed, including the repaired tune and the verdicts' words. |
-| Your files | The only write to a file is the save of the WAV. It comes after a check has found that the old file is missing, is empty, begins as a WAV does, or isn't a plain file. | That no tune begins as a WAV does, and that such files are accepted. |
+| The saved tune | Its text is the printed form of the very tune that's recorded, and is only saved after the WAV. Without `--save-tune`, it's never saved. | That the text reads back as that tune, and goes to the file that you named. Telling that a file holds it already, or is the WAV's own. That the option changes nothing else in the WAV or the report. |
+| Your files | Files are only written by whole saves. Each either can't replace a file, or comes after a check has found that the old file is missing, is empty, begins as a WAV does, or isn't a plain file. | That no tune begins as a WAV does, and that such files are accepted. |
 
-The check on the old file is made on each run, just before the save, so it can't see a file that another program puts there afterward. The proofs are about runs that finish: apart from the mixer's arithmetic, they don't rule out a crash. Sums and indexes that aren't proved safe are checked at run time, and stop the program if they fail.
+The check on the old file is made on each run, just before the save, so it can't see a file that another run or program puts there afterward. A tune that's saved under a new name has no such gap. The proofs are about runs that finish: apart from the mixer's arithmetic, they don't rule out a crash. Sums and indexes that aren't proved safe are checked at run time, and stop the program if they fail.
 
 Scores, rankings and repairs are also compared with a slow model on generated tunes, and repairs on tunes with phrases too. A script checks the built program's printed rankings, changes, clashes and verdicts against a second model, and another listens to its WAV.
 
