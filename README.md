@@ -91,7 +91,7 @@ The proofs begin with the tune as it was read. They end at the values that the r
 | The saved tune | Its text is the printed form of the very tune that's recorded, and is only saved after the WAV. Without `--save-tune`, it's never saved. | That the text reads back as that tune, and goes to the file that you named. Telling that a file holds it already, or is the WAV's own. That the option changes nothing else in the WAV or the report. |
 | Your files | Files are only written by whole saves. Each either can't replace a file, or comes after a check has found that the old file is missing, is empty, begins as a WAV does, or isn't a plain file. | That no tune begins as a WAV does, and that such files are accepted. |
 
-The check on the old file is made on each run, just before the save, so it can't see a file that another run or program puts there afterward. A tune that's saved under a new name has no such gap. The proofs are about runs that finish: apart from the mixer's arithmetic, they don't rule out a crash. Sums and indexes that aren't proved safe are checked at run time, and stop the program if they fail.
+The check on the old file is made on each run, just before the save, so it can't see a file that another run or program puts there afterward. On an ordinary disk, a tune that's saved under a new name has no such gap. The proofs are about runs that finish: apart from the mixer's arithmetic, they don't rule out a crash. Sums and indexes that aren't proved safe are checked at run time, and stop the program if they fail.
 
 Scores, rankings and repairs are also compared with a slow model on generated tunes, and repairs on tunes with phrases too. A script checks the built program's printed rankings, changes, clashes and verdicts against a second model, and another listens to its WAV.
 
