@@ -69,6 +69,8 @@ The tune is a loop, so one group's beginning is heard against another's ending. 
 | minor seventh | 1 | any other beat | 2 |
 | any other | 0 | the second half of any beat | 1 |
 
+Longer bars have a weight of 3 too: on every third beat in bars of 9, 12 and so on, and halfway through other even bars. If two groups are at different places in their bars, the higher weight counts.
+
 Rests never clash, and any overlap counts. So a tune that's mostly rests may be best where the groups barely sing together. For two groups, `C4 D4 E4 F4 | G4 r:3 | r:4` is best at 4 beats, where they sing together for one beat in twelve. Listen to the WAV, and try another `--spacing`.
 
 A repair moves one unlocked note, along with any copies of it, by up to a major third, to a pitch that the tune already uses. A change is skipped if it would make the round mostly unison, at the spacing in use, when it wasn't so just before. Each repair is the single change that helps most and isn't skipped, so a cleverer combination may exist.
@@ -77,21 +79,29 @@ The report closes with a verdict on your tune. If any change is suggested, there
 
 ## What's proved, and what's only tested
 
-The proofs begin with the tune as it was read. They end at the values that the report is given, at the blocks of samples that go into the WAV, and at the text that's handed over to be saved.
+These are proved for every tune, once it has been read:
 
-| | Proved, for every tune | Only tested |
-|-|-|-|
-| The score | It adds up every pair of groups over one whole loop, including the wrap, with exactly the weights above. | Which key on a keyboard a pitch is, though every pitch is tried. |
-| Spacings | Every spacing that fits is rated, with its true score and its true time in unison and in clashes. If any makes real harmony, so does the best, and none that does scores lower. Real harmony means that pairs of groups are on different notes, octaves aside, for more than half of the time that they both sing. | How ties are broken, and the order after the best. |
-| Repairs | A repair never changes the rhythm or a locked note, and lowers the total score. It moves one note and all its copies, and nothing else, by at most a major third, to a pitch of the tune, and no note moves twice. It never turns real harmony into mostly unison: a change that would is skipped. No other such change would have scored lower, unless it's skipped. Repairs only stop early when none would help or all that would are skipped, and the report is told which. | How ties are broken. |
-| Phrases | A note that was read as a copy always has the same pitch, length and lock as the note that it copies. No repair changes the phrases, or which notes are copies. | That the right notes are read as copies. That `--changes 0` gives the same report and WAV as the tune written out in full. That the printed tune reads back with the same phrases. |
-| Clashes | Each moment at which any two groups clash is listed exactly once, and no other moment is. Each clash has the right groups, notes, places, length, interval and points, and is a wrap just when the group behind is a turn behind. The worst comes first, and they add up to the score. | |
-| The sound | Each note's sound fills exactly its place in the tune, and rests are silent. Every group sings that same sound twice, delayed by its entry, and nobody is cut off. Each frame is a weighted average of all the groups, from left to right, and can't clip. A recording is refused only if a WAV can't hold it. | That a tone is at the right frequency, the WAV's header, and that the blocks are all written, in order. The early refusal, before ranking, of a tune that's far too long. |
-| The command | The ranking and the changes are of your tune as it was read. So are the first verdict's figures, whatever `--changes` is. The report is given figures for a second verdict just when a change is suggested. Those, the recording and the list of clashes are of the repaired tune. All but the ranking are at the best spacing, or the one that you asked for. | Reading the options and the tune, including its bar lines and phrases. All that's printed, including the repaired tune and the verdicts' words. |
-| The saved tune | Its text is the printed form of the very tune that's recorded, and is only saved after the WAV. Without `--save-tune`, it's never saved. | That the text reads back as that tune, and goes to the file that you named. Telling that a file holds it already, or is the WAV's own. That the option changes nothing else in the WAV or the report. |
-| Your files | Files are only written by whole saves. Each either can't replace a file, or comes after a check has found that the old file is missing, is empty, begins as a WAV does, or isn't a plain file. | That no tune begins as a WAV does, and that such files are accepted. |
+- **The score** counts every pair of groups over one whole loop, including the wrap, just as "How clashes are scored" says.
+- **Spacings.** Every spacing that brings the last group in before the first has finished gets its true score, and its true time in clashes and in unison. If any makes real harmony, the best is one of those, and none of them scores lower. Real harmony means that pairs of groups are on different notes, octaves aside, for more than half of the time that they both sing.
+- **A repair** never changes the rhythm or a locked note, and always lowers the score. It moves just one note and its copies, by at most a major third, to a pitch that the tune uses. No note moves twice in one run.
+- **The choice of repairs.** A change that would turn real harmony into mostly unison is skipped. Each repair is the best single change of the rest. Repairs only stop short of `--changes` when none of those helps.
+- **Phrases.** Every copy keeps the same pitches, lengths and locks as its phrase, and no repair changes which notes are in a phrase or a copy.
+- **Clashes.** Each moment at which two groups clash is listed exactly once, and no other moment is. Each clash has the right groups, notes, places, length, interval and points, and is marked if it's at the wrap. The worst comes first, and they add up to the score.
+- **The sound.** Every group sings the same sound twice, starting at its entry, and nobody is cut off. Each note fills exactly its place, and rests are silent. The groups stand from left to right, and the mix can't clip.
+- **The right tune is used.** The ranking, the changes and the first verdict start from your tune as written. The list of clashes, the sound, the saved tune and any second verdict come from the tune with all its changes. All but the ranking use the best spacing, or the one that you asked for.
+- **Your files.** An ordinary file is only replaced after a check has found that it's empty or begins as a WAV does, and then it's replaced whole. The tune is only saved if you give `--save-tune`, and only after the WAV.
 
-The check on the old file is made on each run, just before the save, so it can't see a file that another run or program puts there afterward. On an ordinary disk, a tune that's saved under a new name has no such gap. The proofs are about runs that finish: apart from the mixer's arithmetic, they don't rule out a crash. Sums and indexes that aren't proved safe are checked at run time, and stop the program if they fail.
+These are only tested:
+
+- **Reading** the options and the tune, including its pitches, bar lines, phrases and copies. Also that, with `--changes 0`, phrases give the same report and WAV as the tune written out in full.
+- **Turning the results into text.** The figures behind the report are proved, but not what it prints, such as bar numbers, percentages and the verdicts' words. Nor is it proved that the printed or saved tune reads back with the right notes and phrases.
+- **Turning the sound into a file:** that each note sounds at its pitch, and that the WAV is complete and well formed. Also that a tune is only refused as too long if a WAV can't hold it.
+- **Saving:** that each file gets the name that you gave, that the tune never replaces this run's WAV, and that a file which is left alone does hold the tune. Also that `--save-tune` changes nothing else in the WAV or the report.
+- **Order:** how ties are broken, and the order of the spacings after the best.
+
+The check on your files has two gaps. It can't tell your own recording from an old round, so any WAV may be replaced. And it can't see a file that another run or program puts there after the check, which for the WAV includes the seconds that it takes to mix. On an ordinary disk, a tune that's saved under a new name never replaces anything.
+
+The proofs are about runs that finish, and don't rule out a crash. Arithmetic that isn't proved safe is checked as the program runs, and stops it if it goes wrong.
 
 Scores, rankings and repairs are also compared with a slow model on generated tunes, and repairs on tunes with phrases too. A script checks the built program's printed rankings, changes, clashes and verdicts against a second model, and another listens to its WAV.
 
