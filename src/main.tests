@@ -3,6 +3,7 @@ import server/scenarios {
   CommandResult, check_all_or_nothing, check_concurrent, read_file, read_file_bytes, run_command,
   write_file,
 }
+import sim
 import ./samples { Mark, Sample }
 
 const whole_report: [u8] = embed "../test/whole_report.txt"
@@ -131,6 +132,21 @@ test "another tune is never overwritten" with scenarios {
     expect run_command("-o other tune")
       == refusal(2, "--out isn't a WAV and may be a tune, so choose another")
     expect read_file("other") == "C4 E4 G4 E4"
+  })
+}
+
+test "a tune that arrives while the sound is being mixed is refused" with scenarios {
+  with_tool(() => {
+    // By its eighth file operation, the run has written only part of this sound.
+    (result, _) = sim.pause_at_file_operation(
+      8,
+      1m,
+      () => run_command("- -g 2 -o x", input: "C4:4 E4:4"),
+      _ => write_file("x", scale),
+    )
+
+    expect result == refusal(2, "--out isn't a WAV and may be a tune, so choose another")
+    expect read_file("x") == scale
   })
 }
 
