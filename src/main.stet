@@ -118,6 +118,12 @@ fn holds_no_tune(path: Path) -> Bool {
 
 // Returns the line that tells the user what was saved.
 fn save_sound(song: Tune, round: Round, out: Path) -> Text {
+  // However long the mixing takes, the file is looked at once it's over.
+  claim if succeeds {
+    Recording.write_wav returned _
+      and after Recording.write_wav returned _ { last holds_no_tune(out) returned true }
+  }
+
   sound = Recording(song, round) catch _ { fail Failure.too_long }
 
   // This is asked last of all, since whatever pipes the tune in may be writing that file too.

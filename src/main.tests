@@ -150,6 +150,42 @@ test "a tune that arrives while the sound is being mixed is refused" with scenar
   })
 }
 
+// What became of a tune that was put at --out during a run.
+type Fate = refused | lost | came_after_the_wav
+
+// Returns none if the run ended before that file operation.
+fn fate_of_tune(operation: Int, before: Text?) -> Fate? {
+  scenarios.remove_file("x")
+  if before is some(contents) { write_file("x", contents) }
+  (result, was_saved) = sim.pause_at_file_operation(
+    operation,
+    1m,
+    () => run_command("- -g 2 -o x", input: "tempo: 300\nC4:2 E4:2"),
+    _ => {
+      has_changed = read_file_bytes("x") != before.map(contents => copy contents.bytes)
+      write_file("x", scale)
+      has_changed
+    },
+  )
+
+  if try was_saved { return :came_after_the_wav }
+  if read_file("x") != scale { return :lost }
+  expect result == refusal(2, "--out isn't a WAV and may be a tune, so choose another")
+  :refused
+}
+
+test "whenever a tune arrives at --out, it's safe but for the last instant" with scenarios {
+  with_tool(() => {
+    before = each<Text?>(none, "", "RIFFsizeWAVE and the rest")
+    var fates = List<Fate>()
+    while fate_of_tune(fates.size + 1, before) is some(fate) { fates.push(fate) }
+
+    // README.md's instant is two operations: a sync with nothing left to write, and the rename.
+    saved_at = fates.find(:came_after_the_wav) else panic("the WAV never appeared")
+    expect fates[..saved_at - 2].all(fate => fate is :refused)
+  })
+}
+
 test "a sound that can't be saved is reported" with scenarios {
   with_tool(() => {
     expect run_command("tune -o nowhere/a.wav")
