@@ -42,6 +42,7 @@
 - Percentages are rounded down, so a rough round that clashes for less than 16% is said to clash "just over 15%".
 - In the WAV, each group sings the repaired tune twice. The tempo is rounded to a whole number of samples for each 24th of a beat.
 - Only a WAV or an empty file at `--out` or `--save-tune` is replaced, and there's no option to force it. A file that already holds exactly the tune to be saved is left alone, and counts as saved.
+- A tune that arrives at `--out` during a run is refused like one that was there at the start, but only once the mixing is over.
 - `--save-tune` can't name the WAV's own file, by any name. That's a wrong option.
 - The WAV is saved first, so it's there even if the tune's file is refused or can't be written.
 - Octaves run from 0 to 8, a bar has 1 to 64 beats, the tempo is 10 to 1,000, and a note lasts up to 1,000 beats, in whole 24ths. A round that's too long for a WAV, about 6.7 hours, is refused. A copy that makes it so is refused at once, before any later mistake is seen.

@@ -89,7 +89,7 @@ These are proved for every tune, once it has been read:
 - **Clashes.** Each moment at which two groups clash is listed exactly once, and no other moment is. Each clash has the right groups, notes, places, length, interval and points, and is marked if it's at the wrap. The worst comes first, and they add up to the score.
 - **The sound.** Every group sings the same sound twice, starting at its entry, and nobody is cut off. Each note fills exactly its place, and rests are silent. The groups stand from left to right, and the mix can't clip.
 - **The right tune is used.** The ranking, the changes and the first verdict start from your tune as written. The list of clashes, the sound, the saved tune and any second verdict come from the tune with all its changes. All but the ranking use the best spacing, or the one that you asked for.
-- **Your files.** An ordinary file is only replaced after a check has found that it's empty or begins as a WAV does, and then it's replaced whole. The tune is only saved if you give `--save-tune`, and only after the WAV.
+- **Your files.** An ordinary file is only replaced after a check has found that it's empty or begins as a WAV does, and then it's replaced whole. `--out` is checked again after all the mixing. The tune is only saved if you give `--save-tune`, and only after the WAV.
 
 These are only tested:
 
@@ -99,7 +99,7 @@ These are only tested:
 - **Saving:** that each file gets the name that you gave, that the tune never replaces this run's WAV, and that a file which is left alone does hold the tune. Also that `--save-tune` changes nothing else in the WAV or the report.
 - **Order:** how ties are broken, and the order of the spacings after the best.
 
-The check on your files has two gaps. It can't tell your own recording from an old round, so any WAV may be replaced. And it can't see a file that another run or program puts there after the check, which for the WAV includes the seconds that it takes to mix. On an ordinary disk, a tune that's saved under a new name never replaces anything.
+The check on your files has two gaps. It can't tell your own recording from an old round, so any WAV may be replaced. And an instant is left at the very end. `--out` is checked before the mixing, and again once the whole sound is on the disk under a hidden name. A tune that lands between that last check and the rename that follows is lost. So is one that a program goes on to write into a file that was still empty at that check. On an ordinary disk, a tune that's saved under a new name never replaces anything.
 
 The proofs are about runs that finish, and don't rule out a crash. Arithmetic that isn't proved safe is checked as the program runs, and stops it if it goes wrong.
 

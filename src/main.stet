@@ -1,5 +1,6 @@
 // The command: it reads the arguments and the tune, saves its files and prints the report.
 import cli
+import file_changes
 import io
 import system
 import ./clashes
@@ -12,9 +13,19 @@ import ./spacings { Rating }
 import ./tune { Tune }
 
 // Nothing is ever written over a tune, even one that wasn't read. `save_new` replaces no file.
-claim never uses files except [files.read, io.save, io.save_new, io.save_with]
+claim never uses files except [
+  files.read,
+  io.save,
+  io.save_new,
+  io.save_with,
+  file_changes.save_by_writer,
+  file_changes.Writer.add,
+  file_changes.Writer.sync,
+]
+
 claim before io.save(path, _, _) { last holds_no_tune(path) returned true }
 claim before io.save_with(out, _, _) { last holds_no_tune(out) returned true }
+claim before file_changes.save_by_writer(out, _, _) { last holds_no_tune(out) returned true }
 
 // Tests whether a tune works as a round.
 data Options {
@@ -116,20 +127,52 @@ fn holds_no_tune(path: Path) -> Bool {
   start.starts_with("RIFF") and start.ends_with("WAVE")
 }
 
-// Returns the line that tells the user what was saved.
-fn save_sound(song: Tune, round: Round, out: Path) -> Text {
-  // However long the mixing takes, the file is looked at once it's over.
+// Whether the name leads to a folder, a pipe or a device.
+fn is_special(path: Path) -> Bool {
+  claim if succeeds and result {
+    any io.stat(asked) returned some(found) { asked == path and found.kind is not :file }
+  }
+
+  io.stat(path) is some(found) and found.kind is not :file
+}
+
+fn check_no_tune(out: Path) {
+  if not holds_no_tune(out) { fail Failure.out_may_be_tune }
+}
+
+fn write_sound(sound: Recording, out: Path) {
+  claim if succeeds {
+    io.save_with returned _ or file_changes.save_by_writer returned _
+  }
+
+  // However long the mixing and the disk take, the file is looked at once they're done.
   claim if succeeds {
     Recording.write_wav returned _
       and after Recording.write_wav returned _ { last holds_no_tune(out) returned true }
+      and after file_changes.Writer.sync returned _ { last holds_no_tune(out) returned true }
   }
 
-  sound = Recording(song, round) catch _ { fail Failure.too_long }
+  check_no_tune(out)
 
-  // This is asked last of all, since whatever pipes the tune in may be writing that file too.
-  is_safe = holds_no_tune(out) catch e { fail Failure.write_failed("{e}") }
-  if not is_safe { fail Failure.out_may_be_tune }
-  io.save_with(out, add => sound.write_wav(add)) catch e { fail Failure.write_failed("{e}") }
+  // A Writer can't be /dev/null.
+  if is_special(out) {
+    return io.save_with(out, add => {
+      sound.write_wav(add)
+      check_no_tune(out)
+    })
+  }
+
+  file_changes.save_by_writer(out, writer => {
+    sound.write_wav(bytes => writer.add(bytes))
+    writer.sync()  // Otherwise the save would do this after the check, and it can take seconds.
+    check_no_tune(out)
+  })
+}
+
+// Returns the line that tells the user what was saved.
+fn save_sound(song: Tune, round: Round, out: Path) -> Text {
+  sound = Recording(song, round) catch _ { fail Failure.too_long }
+  write_sound(sound, out) catch io.Error(e) { fail Failure.write_failed("{e}") }
   "Saved {out}: {sound.seconds().with_noun("second", "seconds")}, with group 1 on the left and group {round.groups} on the right.\n"
 }
 
@@ -190,8 +233,8 @@ fn run(options: Options) {
   }
 
   // The text that's saved is written from the tune that was recorded, after the WAV.
-  claim before io.save_new(_, text, _) { io.save_with returned _ and writes_what_was_sung(text) }
-  claim before io.save(_, text, _) { io.save_with returned _ and writes_what_was_sung(text) }
+  claim before io.save_new(_, text, _) { write_sound returned _ and writes_what_was_sung(text) }
+  claim before io.save(_, text, _) { write_sound returned _ and writes_what_was_sung(text) }
   claim if options.save_tune is none { io.save_new never called and io.save never called }
   claim if succeeds and options.save_tune is not none {
     io.save_new returned _ or io.save returned _ or already_holds returned true
