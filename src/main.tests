@@ -1044,6 +1044,19 @@ test "the saved tune replaces a WAV or an empty file, and may be there already" 
   })
 }
 
+fn name_taken() -> CommandResult {
+  refusal(2, "--save-tune needs a new name, since it never replaces anything")
+}
+
+test "the saved tune doesn't replace my recording, or an empty file" with scenarios {
+  with_tool(() => {
+    (name, contents) = each(("me.wav", "RIFF0000WAVEfmt my own recording"), ("empty.txt", ""))
+    write_file(name, contents)
+    expect run_command("- -g 2 -t {name}", input: "C4 D4 E4 F4 | G4 A4 G4:2 |\n") == name_taken()
+    expect read_file(name) == contents
+  })
+}
+
 test "the tune and the sound can't share a file" with scenarios {
   with_tool(() => {
     if each(false, true) {
@@ -1058,8 +1071,10 @@ test "the tune and the sound can't share a file" with scenarios {
   })
 }
 
-test "of two runs that save different tunes under one new name, one is refused" with scenarios {
+test "of two runs that save different tunes under one name, neither loses the other's"
+    with scenarios {
   with_tool(() => {
+    if each(false, true) { write_file("new.txt", "") }
     check_concurrent(
       "- -g 2 -o /dev/null -t new.txt",
       "- -g 2 -o /dev/null -t new.txt",
