@@ -23,9 +23,11 @@ claim never uses files except [
   file_changes.Writer.sync,
 ]
 
-claim before io.save(path, _, _) { last holds_no_tune(path) returned true }
 claim before io.save_with(out, _, _) { last holds_no_tune(out) returned true }
 claim before file_changes.save_by_writer(out, _, _) { last holds_no_tune(out) returned true }
+
+// Only the sound replaces a file. The tune's text goes to a new name, or else to a device.
+claim before io.save(path, _, _) { last is_special(path) returned true }
 
 // Tests whether a tune works as a round.
 data Options {

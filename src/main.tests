@@ -1057,6 +1057,16 @@ test "the saved tune doesn't replace my recording, or an empty file" with scenar
   })
 }
 
+test "whatever a file holds, --save-tune leaves it alone" (contents: List<u8>, is_wav: Bool)
+    with scenarios {
+  with_tool(() => {
+    held = concat([if is_wav { "RIFFsizeWAVE" } else { "" }, contents])
+    write_file("old", held)
+    expect run_command("- -t old", input: triad) == name_taken()
+    expect read_file_bytes("old") == held
+  })
+}
+
 test "the tune and the sound can't share a file" with scenarios {
   with_tool(() => {
     if each(false, true) {

@@ -69,6 +69,21 @@ expect_exit 2 "$PROGRAM" tune -o fresh.wav -t link_to_wav
 expect_text err 'would overwrite the sound'
 cmp round.wav fresh.wav
 
+# A link takes its name, whether it leads to a file or nowhere.
+printf 'RIFF0000WAVEfmt my own recording' > me.wav
+cp me.wav my_recording
+: > empty
+for target in me.wav empty gone no/folder tune/inside taken; do
+  ln -s $target taken
+  expect_exit 2 "$PROGRAM" tune -t taken
+  expect_text err '--save-tune needs a new name'
+  [ "$(readlink taken)" = $target ]
+  rm taken
+done
+cmp me.wav my_recording
+[ ! -s empty ]
+[ ! -e gone ]
+
 # A file that holds this very tune already is left alone.
 expect_exit 0 "$PROGRAM" tune -t saved
 ln saved same_saved
