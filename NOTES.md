@@ -1,7 +1,7 @@
 # Notes
 
 ## Open questions about the spec
-- Should `--save-tune` be able to replace a tune, such as the one that it saved last time? The ticket doesn't say, and rule 7 says that no tune is ever overwritten. So it's refused, and each new version needs a new name.
+None.
 
 ## Rules that must always hold
 1. Every group sings exactly the same notes and lengths, offset by its entry.
@@ -10,7 +10,7 @@
 4. Each repair lowers the total clash score, with the changed note sung by every group, and in every copy of its phrase.
 5. Every clash between any two groups is counted and listed, including those where the tune wraps around to its beginning.
 6. No spacing that makes real harmony has a lower score than the one I'm told is best.
-7. None of my tunes is ever overwritten.
+7. None of my tunes is ever overwritten, and `--save-tune` overwrites nothing at all.
 8. A suggested change never turns real harmony into mostly unison.
 9. The "As written" verdict is the one that I'd get with `--changes 0`.
 10. Every copy of a phrase has the same notes, whatever is changed.
@@ -41,7 +41,8 @@
 - A verdict is "a round" if pairs clash for at most 15% of the time that they both sing, and "a rough round" above that, unless it's mostly unison.
 - Percentages are rounded down, so a rough round that clashes for less than 16% is said to clash "just over 15%".
 - In the WAV, each group sings the repaired tune twice. The tempo is rounded to a whole number of samples for each 24th of a beat.
-- Only a WAV or an empty file at `--out` or `--save-tune` is replaced, and there's no option to force it. A file that already holds exactly the tune to be saved is left alone, and counts as saved.
+- There's no option to force `--out` or `--save-tune` to replace a file.
+- At `--save-tune`, a link counts as what it leads to, and one in a circle leads nowhere. A file that may not be read is a taken name. A folder or a named pipe gets exit 3. `/dev/null` takes the text, and so do `/dev/stdout`, `/dev/stderr` and `/dev/fd/3` and the like, even if the shell has sent them to a file, so long as it's empty.
 - A tune that arrives at `--out` during a run is refused like one that was there at the start, but only once the mixing is over.
 - `--save-tune` can't name the WAV's own file, by any name. That's a wrong option.
 - The WAV is saved first, so it's there even if the tune's file is refused or can't be written.

@@ -36,7 +36,7 @@ data Options {
   spacing: Spacing?,     // use this many beats between entries, in place of the best spacing
   changes: Size = 3,     // change at most this many notes, each with all its copies
   out: cli.File?,        // where to save the sound (round.wav by default)
-  save_tune: cli.File?,  // also save the tune, with any changes, but never over another tune
+  save_tune: cli.File?,  // also save the tune, with any changes, under a new name
 }
 
 Options is cli.Cli {
@@ -54,7 +54,7 @@ type Failure =
   | too_long
   | out_is_tune
   | out_may_be_tune
-  | would_lose_tune
+  | name_taken
   | one_file_for_both
   | read_failed(Text)
   | write_failed(Text)
@@ -129,13 +129,22 @@ fn holds_no_tune(path: Path) -> Bool {
   start.starts_with("RIFF") and start.ends_with("WAVE")
 }
 
+// A shell's `> file` makes such a name lead to an empty file, but it's still only a stream.
+fn is_stream_name(name: Str) -> Bool {
+  name is "/dev/stdout" | "/dev/stderr" or name.strip_prefix("/dev/fd/")?.to_u64() is not none
+}
+
 // Whether the name leads to a folder, a pipe or a device.
 fn is_special(path: Path) -> Bool {
   claim if succeeds and result {
-    any io.stat(asked) returned some(found) { asked == path and found.kind is not :file }
+    any io.stat(asked) returned some(found) {
+      asked == path
+        and (found.kind is not :file or (found.size == 0 and is_stream_name(path.display())))
+    }
   }
 
-  io.stat(path) is some(found) and found.kind is not :file
+  found = io.stat(path) else return false
+  found.kind is not :file or (found.size == 0 and is_stream_name(path.display()))
 }
 
 fn check_no_tune(out: Path) {
@@ -179,17 +188,17 @@ fn save_sound(song: Tune, round: Round, out: Path) -> Text {
 }
 
 fn already_holds(path: Path, text: Str) -> Bool {
-  io.stat(path) is some(found)
-    and found.kind is :file
-    and found.size == text.size
-    and io.read(path) == text.bytes
+  found = io.stat(path) else return false
+  if found.kind is not :file or found.size != text.size { return false }
+  held = io.read(path) catch io.Error { reason: :denied, .. } { return false }
+  held == text.bytes
 }
 
 fn save_text(text: Str, path: Path) {
   // Trying this first means that two runs can't both find the name free.
   io.save_new(path, text) catch io.Error { reason: :exists, .. } {
     if already_holds(path, text) { return }
-    if not holds_no_tune(path) { fail Failure.would_lose_tune }
+    if not is_special(path) { fail Failure.name_taken }
     io.save(path, text)
   }
 }
@@ -199,16 +208,17 @@ fn is_one_file(first: Path, second: Path) -> Bool {
   io.is_same_file(first, second) or (io.is_within(first, second) and io.is_within(second, first))
 }
 
-// Fails if the tune would be saved over the WAV.
-fn check_apart(path: Path, out: Path) {
-  is_same = is_one_file(path, out) catch e { fail Failure.write_failed("{e}") }
-  if is_same { fail Failure.one_file_for_both }
+// Whether this is a link to something that's missing, or is in a circle of links.
+fn leads_nowhere(path: Path) -> Bool {
+  if io.stat_no_follow(path)?.kind != :link { return false }
+  target = io.stat(path) catch io.Error { reason: :invalid, .. } { return true }
+  target is none
 }
 
-fn save_tune(song: Tune, path: Path, out: Path) {
-  // Some names only turn out to be the WAV's once it's there, as on a disk that ignores case.
-  check_apart(path, out)
-  save_text(notation.write(song), path) catch io.Error(e) { fail Failure.write_failed("{e}") }
+// Fails if this name won't do for any tune.
+fn check_name(path: Path, out: Path) {
+  if leads_nowhere(path) { fail Failure.name_taken }
+  if is_one_file(path, out) { fail Failure.one_file_for_both }
 }
 
 // Whether this is the round that was chosen, and the tune that was read with all its repairs made.
@@ -274,7 +284,9 @@ fn run(options: Options) {
 
   out: Path = if options.out is some(file) { file.path() } else { "round.wav" }
   song = read_tune(options.tune.path(), out)
-  if options.save_tune is some(file) { check_apart(file.path(), out) }
+  if options.save_tune is some(file) {
+    check_name(file.path(), out) catch io.Error(e) { fail Failure.write_failed("{e}") }
+  }
 
   // Ranking a huge tune is slow, so don't start if even the shortest round couldn't be saved.
   _ = recording.length(song, Round { groups: 2, spacing: 1 }) catch _ { fail Failure.too_long }
@@ -285,7 +297,10 @@ fn run(options: Options) {
   repaired = repairs.applied(song, suggested.made)
   var saved = save_sound(repaired, round, out)
   if options.save_tune is some(file) {
-    save_tune(repaired, file.path(), out)
+    save_text(notation.write(repaired), file.path()) catch io.Error(e) {
+      fail Failure.write_failed("{e}")
+    }
+
     saved += report.saved_tune(file.text(), suggested.made.size)  // A Path prints without any /./
   }
 
@@ -315,10 +330,10 @@ fn main() -> u8 {
       :too_long => report_error(1, "the round is too long for a WAV, which holds about 6.7 hours")
       :out_is_tune => report_error(2, "the sound would overwrite the tune, so choose another --out")
       :out_may_be_tune => report_error(2, "--out isn't a WAV and may be a tune, so choose another")
-      :would_lose_tune =>
-        report_error(2, "--save-tune would overwrite what may be a tune, so choose a new name")
+      :name_taken =>
+        report_error(2, "--save-tune needs a new name, since it never replaces anything")
       :one_file_for_both =>
-        report_error(2, "the tune would overwrite the sound, so choose another --save-tune")
+        report_error(2, "the tune would overwrite the sound, so --save-tune needs a new name")
       :read_failed(message) => report_error(2, message)
       :write_failed(message) => report_error(3, message)
     }

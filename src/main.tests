@@ -989,8 +989,7 @@ test "saving the tune never overwrites mine, another, or one that was saved befo
     expect run_command("- -t earlier", input: "tempo: 1000\nC4 E4 G4").exit_code == 0
     name = each("tune", "./tune", "other", "earlier")
     contents = read_file(name) else panic("no {name}")
-    expect run_command("{each("tune", "-")} -t {name}", input: scale)
-      == refusal(2, "--save-tune would overwrite what may be a tune, so choose a new name")
+    expect run_command("{each("tune", "-")} -t {name}", input: scale) == name_taken()
     expect read_file(name) == contents
   })
 }
@@ -1028,11 +1027,11 @@ test "the WAV sings the saved tune, and saving it only adds a line" (
 
 const triad = "beats: 4\ntempo: 1000\nC4 E4 G4\n"
 
-test "the saved tune replaces a WAV or an empty file, and may be there already" with scenarios {
+test "a file counts as the saved tune only if it holds exactly that text" with scenarios {
   with_tool(() => {
     (contents, is_saved) = each(
-      ("", true),
-      ("RIFFsizeWAVE and the rest", true),
+      ("", false),
+      ("RIFFsizeWAVE and the rest", false),
       ("beats: 4\ntempo: 1000\nC4 E4 G4\n", true),
       ("beats: 4\ntempo: 1000\nC4 E4 A4\n", false),
       ("beats: 4\ntempo: 1000\nC4 E4 G4\n# mine", false),
@@ -1040,7 +1039,7 @@ test "the saved tune replaces a WAV or an empty file, and may be there already" 
     )
     write_file("old", contents)
     expect run_command("- -t old", input: triad).exit_code == if is_saved { 0 } else { 2 }
-    expect read_file("old") == if is_saved { triad } else { contents }
+    expect read_file("old") == contents
   })
 }
 
@@ -1076,7 +1075,7 @@ test "the tune and the sound can't share a file" with scenarios {
 
     before = (read_file_bytes("round.wav"), read_file_bytes("both"))
     expect run_command("tune {each("-t round.wav", "-t ./round.wav", "-t both -o ./both")}")
-      == refusal(2, "the tune would overwrite the sound, so choose another --save-tune")
+      == refusal(2, "the tune would overwrite the sound, so --save-tune needs a new name")
     expect (read_file_bytes("round.wav"), read_file_bytes("both")) == before
   })
 }
@@ -1099,7 +1098,7 @@ test "a crash never leaves half a tune, and the command can be run again" with s
     // The two files are saved one after the other, so this starts with the WAV already there.
     text = "tempo: 1000\nC4 E4:1/8"
     _ = run_command("- -g 2", input: text)
-    if each(false, true) { write_file("new.txt", "") }
+    if each(false, true) { write_file("new.txt", "beats: 4\n{text}\n") }
     check_all_or_nothing("- -g 2 -t new.txt", input: text)
   })
 }

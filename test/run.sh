@@ -57,7 +57,7 @@ cat tune | expect_exit 0 "$PROGRAM" - -o /dev/null
 # --save-tune doesn't overwrite the tune either, by any name or however it's read.
 for name in tune link hard_link; do
   expect_exit 2 "$PROGRAM" tune -t $name
-  expect_text err 'may be a tune'
+  expect_text err '--save-tune needs a new name'
   expect_exit 2 "$PROGRAM" - -t $name < tune
   cat tune | expect_exit 2 "$PROGRAM" - -t $name
 done
@@ -66,8 +66,8 @@ cmp tune original
 # Nor the WAV, even by a link that leads nowhere until the WAV is saved.
 ln -s fresh.wav link_to_wav
 expect_exit 2 "$PROGRAM" tune -o fresh.wav -t link_to_wav
-expect_text err 'would overwrite the sound'
-cmp round.wav fresh.wav
+expect_text err '--save-tune needs a new name'
+[ ! -e fresh.wav ]
 
 # A link takes its name, whether it leads to a file or nowhere.
 printf 'RIFF0000WAVEfmt my own recording' > me.wav
@@ -89,7 +89,20 @@ expect_exit 0 "$PROGRAM" tune -t saved
 ln saved same_saved
 expect_exit 0 "$PROGRAM" tune --save-tune saved
 [ saved -ef same_saved ]
+ln -s saved link_to_saved
+expect_exit 0 "$PROGRAM" tune -t link_to_saved
+
+# Devices take the text, even if the shell has sent one to a file. Folders and named pipes can't.
 expect_exit 0 "$PROGRAM" tune -t /dev/null
+expect_exit 0 "$PROGRAM" tune -t /dev/stderr
+cmp err saved
+expect_exit 0 "$PROGRAM" tune -t /dev/fd/3 3> third
+cmp third saved
+expect_exit 2 "$PROGRAM" tune -t /dev/fd/3 3>> me.wav
+cmp me.wav my_recording
+mkdir folder
+expect_exit 3 "$PROGRAM" tune -t folder
+expect_exit 3 "$PROGRAM" tune -t pipe
 expect_exit 3 "$PROGRAM" tune -t nowhere/saved
 [ ! -s out ]
 
