@@ -7,6 +7,7 @@ import sim
 import ./samples { Mark, Sample }
 
 const whole_report: [u8] = embed "../test/whole_report.txt"
+const frere_jacques: [u8] = embed "../tunes/frere-jacques-phrases.txt"
 const scale = "tempo: 1000\nC4! D4 E4 F4 | G4 F4 E4:3/2 r:0.5  # up and down\n"
 
 fn with_tool(scene: fn()) {
@@ -1063,6 +1064,25 @@ test "whatever a file holds, --save-tune leaves it alone" (contents: List<u8>, i
     write_file("old", held)
     expect run_command("- -t old", input: triad) == name_taken()
     expect read_file_bytes("old") == held
+  })
+}
+
+test "after a refused --save-tune, the WAV still sings the tune that was saved" with scenarios {
+  with_tool(() => {
+    text = frere_jacques.utf8_lossy().replace("tempo: 120", "tempo: 1000")
+    expect run_command("- -c 1 -t better.txt", input: text).exit_code == 0
+    sound = read_file_bytes("round.wav")
+    expect run_command("- -c 2 -t better.txt", input: text) == name_taken()
+    expect read_file_bytes("round.wav") == sound
+  })
+}
+
+test "a refused --save-tune makes no WAV" with scenarios {
+  with_tool(() => {
+    write_file("better.txt", "E4 D4 C4:2 |\n")
+    text = "C4 D4 E4 F4 | G4 A4 G4:2 |\n"
+    expect run_command("- -g 2 -o unsaved.wav -t better.txt", input: text) == name_taken()
+    expect run_command("unsaved.wav -g 2") == refusal(2, `"unsaved.wav": no such file or folder`)
   })
 }
 
