@@ -1,4 +1,5 @@
 // These tests run the real main on a simulated machine.
+import file_details
 import server/scenarios {
   CommandResult, check_all_or_nothing, check_concurrent, read_file, read_file_bytes, run_command,
   write_file,
@@ -1083,6 +1084,47 @@ test "a refused --save-tune makes no WAV" with scenarios {
     text = "C4 D4 E4 F4 | G4 A4 G4:2 |\n"
     expect run_command("- -g 2 -o unsaved.wav -t better.txt", input: text) == name_taken()
     expect run_command("unsaved.wav -g 2") == refusal(2, `"unsaved.wav": no such file or folder`)
+  })
+}
+
+type Occupant =
+  | nothing
+  | empty_file
+  | recording
+  | other_tune
+  | same_tune
+  | link_to_other
+  | broken_link
+
+fn occupy(name: Literal, other: Literal, occupant: Occupant) {
+  match occupant {
+    :nothing => {}
+    :empty_file => write_file(name, "")
+    :recording => write_file(name, "RIFFsizeWAVE and the rest")
+    :other_tune => write_file(name, scale)
+    :same_tune => write_file(name, triad)
+    :link_to_other => make_link(name, other)
+    :broken_link => make_link(name, "gone")
+  }
+}
+
+fn make_link(name: Literal, target: Literal) {
+  scenarios.main_host().run_function(() => file_details.make_symlink("{target}", "{name}"))
+}
+
+fn all_files() -> Map<Text, List<u8>> { scenarios.main_host().edit_disk(disk => copy disk.files) }
+
+test "whatever has the two names, a run that exits with 2 changes no file" with scenarios {
+  with_tool(() => {
+    occupy("sound", "text", each(Occupant.all))
+    occupy("text", "sound", each(Occupant.all))
+    before = all_files()
+    result = run_command("- -o sound -t text", input: triad)
+    if result.exit_code == 0 {
+      expect read_file("text") == triad
+    } else {
+      expect result.exit_code == 2 and all_files() == before
+    }
   })
 }
 
