@@ -18,6 +18,7 @@ None.
 12. The printed tune reads back as the changed tune, with the same phrases.
 13. The saved tune is the one that the WAV sings.
 14. `--save-tune` changes nothing in the WAV, and nothing in the report but its last line.
+15. If `--save-tune` is refused for a name that was already taken, no file has changed.
 
 ## Other rules that a user would notice
 - The spacings are every whole number of beats that brings the last group in before the first has finished, with the same gap between each group and the next.
@@ -45,5 +46,5 @@ None.
 - At `--save-tune`, a link counts as what it leads to, and one in a circle leads nowhere. A file that may not be read is a taken name. A folder or a named pipe gets exit 3. `/dev/null` takes the text, and so do `/dev/stdout`, `/dev/stderr` and `/dev/fd/3` and the like, even if the shell has sent them to a file, so long as it's empty.
 - A tune that arrives at `--out` during a run is refused like one that was there at the start, but only once the mixing is over.
 - `--save-tune` can't name the WAV's own file, by any name. That's a wrong option.
-- The WAV is saved first, so it's there even if the tune's file is refused or can't be written.
+- On a disk that ignores case, two new names that differ only in case aren't seen to be one file. The WAV is saved, and `--save-tune` then finds its name taken.
 - Octaves run from 0 to 8, a bar has 1 to 64 beats, the tempo is 10 to 1,000, and a note lasts up to 1,000 beats, in whole 24ths. A round that's too long for a WAV, about 6.7 hours, is refused. A copy that makes it so is refused at once, before any later mistake is seen.

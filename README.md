@@ -56,7 +56,7 @@ Take a change, listen, and then go on from there:
 
 The file holds the lines under "The tune with those changes:", so it has your phrases and locks, but not your comments. If no change is suggested, it holds the tune as written, in that same form. The report's last line names the file and counts the changes.
 
-`--save-tune` replaces nothing. If the name is taken, even by a WAV, an empty file or a link that leads nowhere, it exits with 2. But a file that already holds exactly this text is left alone, so you can run a command again. The tune and the WAV can't share a file. If either isn't saved, there's no report, but the WAV may be there, since it's saved first.
+`--save-tune` replaces nothing. If the name is taken, even by a WAV, an empty file or a link that leads nowhere, it exits with 2. But a file that already holds exactly this text is left alone, so you can run a command again. The tune and the WAV can't share a file. If either isn't saved, there's no report. A refused `--save-tune` leaves the WAV as it was, unless the name was taken during the run. After exit 3 the WAV may have been saved, since it's saved first.
 
 ## How clashes are scored
 
@@ -89,14 +89,14 @@ These are proved for every tune, once it has been read:
 - **Clashes.** Each moment at which two groups clash is listed exactly once, and no other moment is. Each clash has the right groups, notes, places, length, interval and points, and is marked if it's at the wrap. The worst comes first, and they add up to the score.
 - **The sound.** Every group sings the same sound twice, starting at its entry, and nobody is cut off. Each note fills exactly its place, and rests are silent. The groups stand from left to right, and the mix can't clip.
 - **The right tune is used.** The ranking, the changes and the first verdict start from your tune as written. The list of clashes, the sound, the saved tune and any second verdict come from the tune with all its changes. All but the ranking use the best spacing, or the one that you asked for.
-- **Your files.** `--out` only replaces an ordinary file after a check has found that it's empty or begins as a WAV does, and then it's replaced whole. It checks again after all the mixing. The tune is only saved if you give `--save-tune`, and only after the WAV. It only goes to a name that's free, or to one that a check has just found to be a stream such as `/dev/stdout`, or not an ordinary file.
+- **Your files.** `--out` only replaces an ordinary file after a check has found that it's empty or begins as a WAV does, and then it's replaced whole. It checks again after all the mixing. The tune is only saved if you give `--save-tune`, and only after the WAV. It only goes to a name that's free, or to one that a check has just found to be a stream such as `/dev/stdout`, or not an ordinary file. The WAV isn't touched until a check has found that the tune's name is one of those, or holds the tune already.
 
 These are only tested:
 
 - **Reading** the options and the tune, including its pitches, bar lines, phrases and copies. Also that, with `--changes 0`, phrases give the same report and WAV as the tune written out in full.
 - **Turning the results into text.** The figures behind the report are proved, but not what it prints, such as bar numbers, percentages and the verdicts' words. Nor is it proved that the printed or saved tune reads back with the right notes and phrases.
 - **Turning the sound into a file:** that each note sounds at its pitch, and that the WAV is complete and well formed. Also that a tune is only refused as too long if a WAV can't hold it.
-- **Saving:** that each file gets the name that you gave, that the tune and the WAV can't share a file, and that a file which is left alone does hold the tune. Also that `--save-tune` changes nothing else in the WAV or the report.
+- **Saving:** that each file gets the name that you gave, that the tune and the WAV can't share a file, that no file changes if a name is refused from the start, and that a file which is left alone does hold the tune. Also that `--save-tune` changes nothing else in the WAV or the report.
 - **Order:** how ties are broken, and the order of the spacings after the best.
 
 The check on your files has two gaps. It can't tell your own recording from an old round, so any WAV at `--out` may be replaced. And an instant is left at the very end. `--out` is checked before the mixing, and again once the whole sound is on the disk under a hidden name. A tune that lands between that last check and the rename that follows is lost. So is one that a program goes on to write into a file that was still empty at that check. `--save-tune` takes a free name in one step, on an ordinary disk, so it has no such instant unless you name a device, a pipe or a folder and a file takes its place just then.

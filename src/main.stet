@@ -1,6 +1,7 @@
 // The command: it reads the arguments and the tune, saves its files and prints the report.
 import cli
 import file_changes
+import file_details
 import io
 import system
 import ./clashes
@@ -181,8 +182,7 @@ fn write_sound(sound: Recording, out: Path) {
 }
 
 // Returns the line that tells the user what was saved.
-fn save_sound(song: Tune, round: Round, out: Path) -> Text {
-  sound = Recording(song, round) catch _ { fail Failure.too_long }
+fn save_sound(sound: Recording, round: Round, out: Path) -> Text {
   write_sound(sound, out) catch io.Error(e) { fail Failure.write_failed("{e}") }
   "Saved {out}: {sound.seconds().with_noun("second", "seconds")}, with group 1 on the left and group {round.groups} on the right.\n"
 }
@@ -192,6 +192,19 @@ fn already_holds(path: Path, text: Str) -> Bool {
   if found.kind is not :file or found.size != text.size { return false }
   held = io.read(path) catch io.Error { reason: :denied, .. } { return false }
   held == text.bytes
+}
+
+// Fails where `save_text` would refuse the name, but changes nothing.
+fn check_not_taken(text: Str, path: Path) {
+  claim if succeeds {
+    io.exists(path) returned false
+      or already_holds(path, text) returned true
+      or is_special(path) returned true
+  }
+
+  if io.exists(path) and not already_holds(path, text) and not is_special(path) {
+    fail Failure.name_taken
+  }
 }
 
 fn save_text(text: Str, path: Path) {
@@ -218,7 +231,10 @@ fn leads_nowhere(path: Path) -> Bool {
 // Fails if this name won't do for any tune.
 fn check_name(path: Path, out: Path) {
   if leads_nowhere(path) { fail Failure.name_taken }
-  if is_one_file(path, out) { fail Failure.one_file_for_both }
+
+  // The sound is saved through a link, even to a file that isn't there yet.
+  sound_file = if leads_nowhere(out) { file_details.resolve_link(out) } else { out }
+  if is_one_file(path, sound_file) { fail Failure.one_file_for_both }
 }
 
 // Whether this is the round that was chosen, and the tune that was read with all its repairs made.
@@ -250,6 +266,15 @@ fn run(options: Options) {
   claim if options.save_tune is none { io.save_new never called and io.save never called }
   claim if succeeds and options.save_tune is not none {
     io.save_new returned _ or io.save returned _ or already_holds returned true
+  }
+
+  // The WAV isn't touched until the name at --save-tune has been found fit for that text.
+  claim before write_sound(_, _) {
+    if options.save_tune is some(file) {
+      any check_not_taken(text, path) returned _ {
+        path == file.path() and writes_what_was_sung(text)
+      }
+    }
   }
 
   // The ranking and the changes begin from the tune as it was read.
@@ -295,7 +320,14 @@ fn run(options: Options) {
   round = choose_round(song, ratings, options)
   suggested = repairs.suggest(song, round, options.changes)
   repaired = repairs.applied(song, suggested.made)
-  var saved = save_sound(repaired, round, out)
+  sound = Recording(repaired, round) catch _ { fail Failure.too_long }
+  if options.save_tune is some(file) {
+    check_not_taken(notation.write(repaired), file.path()) catch io.Error(e) {
+      fail Failure.write_failed("{e}")
+    }
+  }
+
+  var saved = save_sound(sound, round, out)
   if options.save_tune is some(file) {
     save_text(notation.write(repaired), file.path()) catch io.Error(e) {
       fail Failure.write_failed("{e}")
