@@ -410,6 +410,14 @@ test "a sharp before its letter is refused, and nothing is saved" with scenarios
   })
 }
 
+test "a dotted note is refused, and nothing is saved" with scenarios {
+  with_tool(() => {
+    expect run_command("- -g 2", input: "beats: 3\nC4:2. | E4 F4 G4 | G4 F4 E4 |\n")
+      == refusal(1, "line 2, at C4:2.: write a dotted note's whole length, as in :3 or :1.5")
+    expect read_file_bytes("round.wav") is none
+  })
+}
+
 test "the warning about a short last bar asks whether the tune is too long" with scenarios {
   with_tool(() => {
     expected = """
