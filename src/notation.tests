@@ -125,6 +125,38 @@ test "bad lengths are refused" {
   expect parse(each("C4:1/5", "C4:0.33")) fails Mistake { problem: :too_fine, .. }
 }
 
+fn is_digits(text: Str) -> Bool { text != "" and text.bytes.all(byte => byte.is_digit()) }
+
+// The beats that README.md's three ways to write a length give, or none for anything else.
+fn beats_meant(length: Str) -> F64? {
+  if length.cut('/') is (above, some(below)) and is_digits(above) and is_digits(below) {
+    return (try above.to_float()) / (try below.to_float())
+  }
+
+  is_decimal =
+    length.cut('.') is (whole, some(decimals)) and is_digits("0{whole}") and is_digits(decimals)
+  if is_decimal or is_digits(length) { "0{length}".to_float() } else { none }
+}
+
+test "a length is read as it's meant, or else refused" {
+  (name, lock) = (each("C4", "r"), each("", "!"))
+  var endings: List<Text> = [""]
+  for _ in 0..5 {
+    endings = endings.flat_map(start => "0125./".char_list().map(next => "{start}{next}"))
+    for length in endings {
+      word = "{name}:{length}{lock}"
+      ticks = 24.0 * (beats_meant(length) else 0.0)
+      if 1.0 <= ticks <= 24_000.0 and ticks == ticks.round() {
+        expect F64(lengths("E4 {word}")[1]) == ticks
+      } else {
+        expect parse("E4\n{word}") fails Mistake(mistake)
+          and (mistake.line, mistake.word) == (2, word)
+          and mistake.problem.advice.contains("dotted") == length.ends_with(".")
+      }
+    }
+  }
+}
+
 test "bad settings are refused" {
   expect parse(each("beats: 0", "beats: 3/4", "beats:", "beats: 3 C4")) fails Mistake {
     problem: :bad_beats,
