@@ -25,7 +25,7 @@ It exits with 1 for a tune that it can't use, 2 for a wrong option, a file that 
     C4! | F4:2 G4 | A4:3/2 Bb4:1/2 r | F4:2!
 
 - A note is a letter, an optional `#` or `b`, and an octave. `C4` is middle C, and `r` is a rest.
-- It lasts a beat, unless a length follows: `:2`, `:1.5` or `:1/3`. Write tied notes as one long note.
+- It lasts a beat, unless a length follows: `:2`, `:1.5` or `:1/3`. Write tied notes as one long note, and a dotted note as its whole length, such as `:3` or `:1.5`. A length that ends in a dot is refused.
 - A word that begins with `#` starts a comment. But `#F4` is refused as a slip for `F#4`, so put a space after the `#` if a comment begins with a note.
 - `!` at the end locks a note, so that no repair changes it.
 - Bar lines are optional, but each one that you write has to fall at the end of a bar, which catches mistakes in the lengths. A short first bar is a pickup, and the last bar may be short too.

@@ -9,6 +9,7 @@ pub table Problem | advice: Str {
   bad_pitch       | "expected a note such as C4, F#4 or Bb3, or r for a rest"
   sharp_first     | "write a sharp after its letter, as in F#4, or put a space after # to begin a comment"
   bad_length      | "expected a length above 0 and up to 1000 beats, such as 2, 1.5 or 1/3"
+  dotted_length   | "write a dotted note's whole length, as in :3 or :1.5"
   too_fine        | "a length has to be a whole number of 24ths of a beat"
   bad_beats       | "expected 1 to 64 beats in a bar, as in `beats: 3`"
   bad_tempo       | "expected 10 to 1000 beats a minute, as in `tempo: 120`"
@@ -191,6 +192,7 @@ fn parse_pitch(name: Str) -> Pitch? {
 }
 
 fn parse_length(text: Str) -> Length {
+  if text.ends_with(".") { fail Problem.dotted_length }
   (numerator, denominator) = parse_fraction(text) else fail Problem.bad_length
   if denominator == 0 { fail Problem.bad_length }
   scaled = numerator.checked_mul(ticks_per_beat) else fail Problem.bad_length

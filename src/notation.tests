@@ -120,8 +120,9 @@ test "bad pitches are refused" {
 }
 
 test "bad lengths are refused" {
-  length = each("", "0", "-1", "1/0", "1001", ".", "x", "1/2/3", "9223372036854775807")
+  length = each("", "0", "-1", "1/0", "1001", "x", "1/2/3", "9223372036854775807")
   expect parse("C4:{length}") fails Mistake { problem: :bad_length, .. }
+  expect parse(each("C4:.", "C4:2.", "r:1.5.!")) fails Mistake { problem: :dotted_length, .. }
   expect parse(each("C4:1/5", "C4:0.33")) fails Mistake { problem: :too_fine, .. }
 }
 
