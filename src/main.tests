@@ -1172,3 +1172,124 @@ test "a crash never leaves half a tune, and the command can be run again" with s
     check_all_or_nothing("- -g 2 -t new.txt", input: text)
   })
 }
+
+test "the best four-part round has four parts, though the tune has two verses" with scenarios {
+  with_tool(() => {
+    text = """
+      beats: 2
+      tempo: 96
+      [verse C4 C4 | C4:2/3 D4:1/3 E4 | E4:2/3 D4:1/3 E4:2/3 F4:1/3 | G4:2 |
+      C5:1/3 C5:1/3 C5:1/3 G4:1/3 G4:1/3 G4:1/3 | E4:1/3 E4:1/3 E4:1/3 C4:1/3 C4:1/3 C4:1/3 |
+      G4:2/3 F4:1/3 E4:2/3 D4:1/3 | C4:2] |
+      =verse |
+      """
+    write_file("row.txt", "{text}\n")
+    expected = """
+      The tune has 54 notes and lasts 32 beats, 2 to a bar.
+
+      Entry spacings for 4 groups, best first:
+        Spacing            Clash score  Clashing  Unison
+        4 beats (2 bars)           704        8%     13%
+        5 beats                    832        9%     24%
+        3 beats                    880        9%     33%
+        7 beats                    912        8%     28%
+        9 beats                    912        8%     28%
+        6 beats (3 bars)           944       10%     22%
+        10 beats (5 bars)          944       10%     22%
+        1 beat                    1088       11%     34%
+        2 beats (1 bar)           1104       11%     22%
+        8 beats (4 bars)           256        2%     47%  two groups always in unison
+
+      Best: a new group every 4 beats (2 bars).
+
+      No changes were tried.
+
+      24 clashes remain, for a score of 704:
+        Score  Groups       Group ahead            Group behind           Clash
+           48  1+2 2+3 3+4  C4, bar 1 beat 2 2/3   D4, bar 15 beat 2 2/3  major second for 1/3 beat   (wrap)
+           48  1+2 2+3 3+4  D4, bar 2 beat 1 2/3   C4, bar 16 beat 1 2/3  major second for 1/3 beat   (wrap)
+           48  1+2 2+3 3+4  D4, bar 3 beat 1 2/3   C4, bar 1 beat 1 2/3   major second for 1/3 beat
+           48  1+2 2+3 3+4  G4, bar 5 beat 2 2/3   F4, bar 3 beat 2 2/3   major second for 1/3 beat
+           48  1+2 2+3 3+4  C4, bar 9 beat 2 2/3   D4, bar 7 beat 2 2/3   major second for 1/3 beat
+           48  1+2 2+3 3+4  D4, bar 10 beat 1 2/3  C4, bar 8 beat 1 2/3   major second for 1/3 beat
+           48  1+2 2+3 3+4  D4, bar 11 beat 1 2/3  C4, bar 9 beat 1 2/3   major second for 1/3 beat
+           48  1+2 2+3 3+4  G4, bar 13 beat 2 2/3  F4, bar 11 beat 2 2/3  major second for 1/3 beat
+           32  1+3 2+4      D4, bar 2 beat 1 2/3   E4, bar 14 beat 1 2/3  major second for 1/3 beat   (wrap)
+           32  1+3 2+4      E4, bar 6 beat 1 2/3   D4, bar 2 beat 1 2/3   major second for 1/3 beat
+           32  1+3 2+4      D4, bar 10 beat 1 2/3  E4, bar 6 beat 1 2/3   major second for 1/3 beat
+           32  1+3 2+4      E4, bar 14 beat 1 2/3  D4, bar 10 beat 1 2/3  major second for 1/3 beat
+           24  1+2 2+3 3+4  C5, bar 5 beat 1 2/3   D4, bar 3 beat 1 2/3   minor seventh for 1/3 beat
+           24  1+2 2+3 3+4  C5, bar 13 beat 1 2/3  D4, bar 11 beat 1 2/3  minor seventh for 1/3 beat
+           16  1+4          C4, bar 1 beat 1 2/3   D4, bar 11 beat 1 2/3  major second for 1/3 beat   (wrap)
+           16  1+4          F4, bar 3 beat 2 2/3   G4, bar 13 beat 2 2/3  major second for 1/3 beat   (wrap)
+           16  1+4          D4, bar 7 beat 2 2/3   C4, bar 1 beat 2 2/3   major second for 1/3 beat
+           16  1+4          C4, bar 8 beat 1 2/3   D4, bar 2 beat 1 2/3   major second for 1/3 beat
+           16  1+4          C4, bar 9 beat 1 2/3   D4, bar 3 beat 1 2/3   major second for 1/3 beat
+           16  1+4          F4, bar 11 beat 2 2/3  G4, bar 5 beat 2 2/3   major second for 1/3 beat
+           16  1+4          D4, bar 15 beat 2 2/3  C4, bar 9 beat 2 2/3   major second for 1/3 beat
+           16  1+4          C4, bar 16 beat 1 2/3  D4, bar 10 beat 1 2/3  major second for 1/3 beat
+            8  1+4          D4, bar 3 beat 1 2/3   C5, bar 13 beat 1 2/3  minor seventh for 1/3 beat  (wrap)
+            8  1+4          D4, bar 11 beat 1 2/3  C5, bar 5 beat 1 2/3   minor seventh for 1/3 beat
+      (wrap): the group ahead has started the tune again.
+
+      It makes a round: two groups clash 8% of the time, which passes by easily.
+      Saved round.wav: 48 seconds, with group 1 on the left and group 4 on the right.
+      """
+    expect run_command("row.txt -g 4 -c 0") == CommandResult { stdout: "{expected}\n" }
+  })
+}
+
+test "it's hardly a round if two groups differ only in their octaves" with scenarios {
+  with_tool(() => {
+    expected = """
+      The tune has 7 notes and lasts 8 beats, 4 to a bar.
+
+      Entry spacings for 3 groups, best first:
+        Spacing  Clash score  Clashing  Unison
+        1 beat             0        0%     33%
+        3 beats            0        0%     33%
+        2 beats            0        0%     42%  two groups always in unison
+
+      Best: a new group every 1 beat.
+      Using 2 beats, as you asked.
+
+      No changes are needed.
+
+      No clashes remain.
+
+      It's hardly a round: two groups are always in unison.
+      Saved round.wav: 13 seconds, with group 1 on the left and group 3 on the right.
+      """
+    expect run_command("- -g 3 -s 2", input: "C4:2.0 E4:.5 G4:1/2 r | C5 C5 E4:1/2 G3:1/2 r |\n")
+      == CommandResult { stdout: "{expected}\n" }
+  })
+}
+
+test "a change is skipped if it would leave two groups always in unison" with scenarios {
+  with_tool(() => {
+    expected = """
+      The tune has 8 notes and lasts 8 beats, 4 to a bar.
+
+      Entry spacings for 3 groups, best first:
+        Spacing  Clash score  Clashing  Unison
+        2 beats          144        8%     25%
+        1 beat           672       25%      8%
+        3 beats          672       25%      8%
+
+      Best: a new group every 2 beats.
+
+      The only small changes that help would leave the groups mostly in unison.
+
+      2 clashes remain, for a score of 144:
+        Score  Groups  Group ahead       Group behind      Clash
+           72  1+3     G4, bar 1 beat 2  F4, bar 2 beat 2  major second for 1 beat  (wrap)
+           72  1+3     F4, bar 2 beat 2  G4, bar 1 beat 2  major second for 1 beat
+      (wrap): the group ahead has started the tune again.
+
+      It makes a round: two groups clash 8% of the time, which passes by easily.
+      Saved round.wav: 13 seconds, with group 1 on the left and group 3 on the right.
+      """
+    expect run_command("- -g 3", input: "D4 G4 G4 C4 | D4 F4 G4 C4 |\n")
+      == CommandResult { stdout: "{expected}\n" }
+  })
+}
