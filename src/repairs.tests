@@ -1,5 +1,5 @@
 import ./notation
-import ./samples { Mark, Marked, Sample, Sound, unmarked }
+import ./samples { Mark, Marked, Sample, Sound, TwoVerses, unmarked }
 
 // Each repair as "index:new pitch".
 fn changes(text: Str, spacing: score.Spacing, max_changes: Size = 9) -> List<Text> {
@@ -76,10 +76,7 @@ fn sound_of(note: tune.Note) -> Sound {
     else panic("not a sample's pitch")
 }
 
-fn is_mostly_unison(sample: Sample) -> Bool {
-  heard = sample.listen(sample.spacing)
-  2 * heard.in_unison >= heard.together
-}
+fn is_harmony(sample: Sample) -> Bool { sample.listen(sample.spacing).is_harmony() }
 
 // `rank` is the new score, the size of the move and the index at which the note is first sung.
 data Change { rank: (Int, Int, Int), is_skipped: Bool }
@@ -95,7 +92,7 @@ fn helpful_changes(marked: Marked, current: Sample) -> List<Change> {
         changed = marked.with_sound(current, at, other.sound)
         found.push(Change {
           rank: (changed.model_score(), (other_key - key).abs(), marked.first_sung[at]),
-          is_skipped: is_mostly_unison(changed) and not is_mostly_unison(current),
+          is_skipped: is_harmony(current) and not is_harmony(changed),
         })
       }
     }
@@ -135,4 +132,9 @@ test "each repair is the best that the model can find, until none helps" (sample
 
 test "with phrases, the model changes every copy too" (sample: Sample, marks: [Mark; 6]) {
   check_against_model(sample.marked(marks) else return)
+}
+
+test "the model agrees where a change could double a part" (verses: TwoVerses) {
+  sample = verses.sample(each(3, 4)) else return
+  check_against_model(sample.marked([]) else panic("nothing was replaced"))
 }

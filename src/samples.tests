@@ -125,8 +125,36 @@ pub fn unmarked(song: Tune) -> Tune {
   plain
 }
 
-// The score, and the ticks for which pairs of groups both sing, clash and are in unison.
-pub data Heard { score: Int = 0, together: Int = 0, clashing: Int = 0, in_unison: Int = 0 }
+// A verse that's sung twice, perhaps with another last note. Few other tunes come near to having
+// two groups always in unison.
+pub data TwoVerses { verse: [Sound; 4], last: Sound? }
+
+// Each has a spacing of half a verse or a third of one. It's none if there are only rests.
+pub fn TwoVerses.sample(self, groups: SampleGroups) -> Sample? {
+  verse = @verse[..if groups == 4 { 3 } else { 4 }]
+  sounds = verse + verse[..verse.size - 1] + [@last else verse[verse.size - 1]]
+  notes =
+    try SampleNotes.of(sounds.map(sound => SampleNote { sound, span: :one, is_locked: false }))
+  Sample {
+    notes,
+    has_pickup: false,
+    is_waltz: false,
+    groups,
+    spacing: if groups == 4 { 1 } else { 2 },
+  }
+}
+
+// The score, the ticks for which pairs of groups both sing, clash and are in unison, and whether
+// any two are always in unison.
+pub data Heard {
+  score: Int = 0,
+  together: Int = 0,
+  clashing: Int = 0,
+  in_unison: Int = 0,
+  has_doubled_part: Bool = false,
+}
+
+pub fn Heard.is_harmony(self) -> Bool { 2 * @in_unison < @together and not @has_doubled_part }
 
 pub fn Sample.model_score(self) -> Int { @listen(@spacing).score }
 
@@ -154,7 +182,9 @@ pub fn Sample.listen(self, spacing: Int) -> Heard {
     part
   })
 
-  var heard = Heard {}
+  tunes_heard =
+    parts.map(part => part[all_in..all_in + once.size].map(((key, _)) => key.map(k => k % 12)))
+  var heard = Heard { has_doubled_part: Set.of(tunes_heard).size < @groups }
   for now in all_in..all_in + once.size {
     for later in 0..@groups {
       for earlier in 0..later {

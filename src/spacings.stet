@@ -26,9 +26,34 @@ pub spec fn is_blend_of(line: [Tick], round: Round, found: Blend) -> Bool {
     and found.in_unison == measured(:in_unison, line, round)
 }
 
-// Pairs of groups are on different notes for more than half of the time that they both sing.
+// They're on the same note, octaves aside, or both resting.
+pub spec fn is_alike(one: Tick, other: Tick) -> Bool {
+  match (one.key, other.key) {
+    (some(a), some(b)) => score.semitones_apart(a, b) == 0
+    (none, none) => true
+    else => false
+  }
+}
+
+// The groups that enter at these ticks are alike at every moment of the loop.
+pub spec fn always_in_unison(line: [Tick], entry: Int, later_entry: Int) -> Bool {
+  every now in 0..line.size {
+    is_alike(score.singing(line, entry, now), score.singing(line, later_entry, now))
+  }
+}
+
+pub spec fn all_parts_differ(line: [Tick], round: Round) -> Bool {
+  gap = round.spacing * ticks_per_beat
+  every later in 1..round.groups {
+    every earlier in 0..later { not always_in_unison(line, earlier * gap, later * gap) }
+  }
+}
+
+// Pairs of groups are on different notes for more than half of the time that they both sing, and no
+// two groups are always in unison.
 pub spec fn makes_harmony(line: [Tick], round: Round) -> Bool {
   2 * measured(:in_unison, line, round) < measured(:together, line, round)
+    and all_parts_differ(line, round)
 }
 
 // The widest spacing that brings the last group in before the first has finished, or 0 if there's

@@ -1,5 +1,5 @@
 import ./notation
-import ./samples { Heard, Sample }
+import ./samples { Heard, Sample, TwoVerses }
 
 const row_your_boat: [u8] = embed "../tunes/row-your-boat.txt"
 
@@ -35,7 +35,15 @@ test "no spacing with real harmony beats the best one" (sample: Sample) {
   best = ratings.first() else return
   for spacing in 1..=ratings.size {
     heard = sample.listen(spacing)
-    expect 2 * heard.in_unison >= heard.together or best.score <= heard.score
+    expect not heard.is_harmony() or best.score <= heard.score
+  }
+}
+
+test "at the best spacing, every group has its own part, if that can be" (verses: TwoVerses) {
+  sample = verses.sample(each(3, 4)) else return
+  ratings = ranked(sample.tune(), sample.groups)
+  if ratings.any(rating => sample.listen(rating.round.spacing).is_harmony()) {
+    expect not sample.listen(ratings[0].round.spacing).has_doubled_part
   }
 }
 
@@ -49,7 +57,7 @@ test "every spacing has the model's score and blend, in NOTES.md's order" (sampl
 
   bar = if sample.is_waltz { 3 } else { 4 }
   expected.sort_by(((beats, heard)) => {
-    (2 * heard.in_unison >= heard.together, heard.score, beats % bar != 0, heard.in_unison, beats)
+    (not heard.is_harmony(), heard.score, beats % bar != 0, heard.in_unison, beats)
   })
 
   expect ranked(sample.tune(), sample.groups)

@@ -52,13 +52,21 @@ def place(tick):
     return f"{f'bar {tick.bar}' if tick.bar else 'pickup'} beat {beats(tick.beat)}"
 
 
+def is_doubled(ticks, groups, spacing):
+    """Whether two groups sing the same notes, octaves aside, and rest at the same times."""
+    notes = [None if tick.name == "r" else KEYS[tick.name] % 12 for tick in ticks]
+    parts = {tuple(notes[(now - group * spacing * 24) % len(notes)] for now in range(len(notes))) for group in range(groups)}
+    return len(parts) < groups
+
+
 def rating(ticks, groups, spacing):
     met = [(apart, points) for *_, apart, points, _ in meetings(ticks, groups, spacing)]
     if not met:
         return ["0", "-", "-", "the groups never sing together"]
     clashing, unison = sum(points > 0 for _, points in met), sum(apart == 0 for apart, _ in met)
     shares = ["<1%" if 0 < 100 * n < len(met) else f"{100 * n // len(met)}%" for n in (clashing, unison)]
-    return [str(sum(points for _, points in met))] + shares + ["mostly unison"] * (2 * unison >= len(met))
+    remark = ["mostly unison"] * (2 * unison >= len(met)) or ["two groups always in unison"] * is_doubled(ticks, groups, spacing)
+    return [str(sum(points for _, points in met))] + shares + remark
 
 
 def clashes(ticks, groups, spacing):
@@ -79,7 +87,9 @@ def verdict(ticks, groups, spacing):
     if not met:
         return "it isn't a round"
     if 2 * sum(apart == 0 for apart, _ in met) >= len(met):
-        return "it's hardly a round"
+        return "it's hardly a round: the groups are mostly in unison."
+    if is_doubled(ticks, groups, spacing):
+        return "it's hardly a round: two groups are always in unison."
     if not clashing:
         return "it makes a round, with no clashes"
     return "it makes a rough round:" if 100 * clashing > 15 * len(met) else "it makes a round:"
@@ -129,11 +139,16 @@ def printed(pieces, notes, locks, per_bar, pickup):
     return text.strip()
 
 
-def check(chooser, has_phrases):
+def check(chooser, has_phrases, has_two_verses=False):
     per_bar, groups = chooser.randint(1, 12), chooser.randint(2, 6)
     pitches = chooser.sample(list(KEYS), 6)
     notes = [(chooser.choice(pitches), chooser.choice([1, 8, 12, 24, 24, 36, 60])) for _ in range(9)]
     notes.append(("C4", 24 * groups))
+    if has_two_verses:
+        notes = [(chooser.choice(pitches), 24) for _ in range(groups)] + [("C4", 24)] * chooser.randint(0, 1)
+        notes = notes * 2 + [("C4", 24)] * all(name == "r" for name, _ in notes)
+        if chooser.random() < 0.5:
+            notes[0] = ("D4", 24)
     pickup = notes[0][1] if notes[0][1] < 24 * per_bar and chooser.random() < 0.5 else 0
     locks = [chooser.choice(["", "", "!"]) for _ in notes]
     pieces = with_phrases(chooser, len(notes)) if has_phrases else [("{}", [at]) for at in range(len(notes))]
@@ -183,10 +198,12 @@ def check(chooser, has_phrases):
 
     listed = sorted(listed_clashes(report))
     assert listed == sorted(clashes(ticks, groups, spacing)), context
-    return changes, listed
+    return changes, listed, report
 
 
 plain = [check(random.Random(seed), False) for seed in range(150)]
-assert sum(1 for changes, listed in plain if changes and listed) > 50, "too few tunes had clashes"
+assert sum(1 for changes, listed, _ in plain if changes and listed) > 50, "too few tunes had clashes"
 phrased = [check(random.Random(seed), True) for seed in range(150)]
-assert sum(any(len(row) == 4 for row in changes) for changes, _ in phrased) > 50, "too few copies were changed"
+assert sum(any(len(row) == 4 for row in changes) for changes, *_ in phrased) > 50, "too few copies were changed"
+verses = [check(random.Random(seed), False, True) for seed in range(150)]
+assert sum("always in unison" in report for *_, report in verses) > 10, "too few parts were doubled"
