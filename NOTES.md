@@ -11,7 +11,7 @@ None.
 5. Every clash between any two groups is counted and listed, including those where the tune wraps around to its beginning.
 6. No spacing that makes real harmony has a lower score than the one I'm told is best.
 7. None of my tunes is ever overwritten, and `--save-tune` overwrites nothing at all.
-8. A suggested change never turns real harmony into mostly unison.
+8. A suggested change never turns real harmony into mostly unison, or into two groups always in unison.
 9. The "As written" verdict is the one that I'd get with `--changes 0`.
 10. Every copy of a phrase has the same notes, whatever is changed.
 11. With `--changes 0`, I get the same report and WAV as for the tune written out in full.
@@ -19,11 +19,13 @@ None.
 13. The saved tune is the one that the WAV sings.
 14. `--save-tune` changes nothing in the WAV, and nothing in the report but its last line.
 15. If `--save-tune` is refused for a name that was already taken, no file has changed.
+16. Two groups are never always in unison at the best spacing, if any spacing makes real harmony.
 
 ## Other rules that a user would notice
 - The spacings are every whole number of beats that brings the last group in before the first has finished, with the same gap between each group and the next.
 - Spacings are ranked before repair, and only the one in use is repaired.
 - A spacing is "mostly unison" if pairs of groups are on the same note, or its octave, for at least half of the time that they both sing. It's scored and listed, but ranks below all the others. One where they never sing together ranks with those, but any overlap at all counts.
+- A spacing with two groups always in unison ranks with those too, and the hint about whole bars passes over all of them. If it's also mostly unison, its row and its verdict say only that. A note that's held counts as the same as one that's sung again.
 - Among spacings with equal scores, whole bars win, then less unison, and then the narrower one.
 - A fourth isn't a clash.
 - Each singer feels the beat from their own place in the tune. If two groups' bar lines differ, a clash takes the stronger weight.
@@ -37,9 +39,9 @@ None.
 - A phrase that's never closed is reported at its `[name`, unless there's another mistake on the way to the end, such as a copy or a `[` that it swallows. It comes before a last bar that's too long.
 - A note is repaired at most once, along with all its copies. Among equal repairs, the smallest move wins, and then the earliest note, which stands where it's first sung.
 - The printed tune has a bar line after each note, rest, `]` or copy that ends a bar or the pickup, and never just before a `]`. Lines break after every fourth bar line that's printed, leaving out the pickup's.
-- If no change is made, and a skipped one would have lowered the score, the report says that the only small changes that help would leave the groups mostly in unison. It doesn't mention skipped changes otherwise.
+- If no change is made, and a skipped one would have lowered the score, the report says that the only small changes that help would leave the groups mostly in unison, even if it's just two groups that would always be. It doesn't mention skipped changes otherwise.
 - A clash is listed once for all the pairs of groups that are equally far apart, at the place where it begins.
-- A verdict is "a round" if pairs clash for at most 15% of the time that they both sing, and "a rough round" above that, unless it's mostly unison.
+- A verdict is "a round" if pairs clash for at most 15% of the time that they both sing, and "a rough round" above that, unless it's mostly unison or has two groups always in unison.
 - Percentages are rounded down, so a rough round that clashes for less than 16% is said to clash "just over 15%".
 - In the WAV, each group sings the repaired tune twice. The tempo is rounded to a whole number of samples for each 24th of a beat.
 - There's no option to force `--out` or `--save-tune` to replace a file.

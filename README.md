@@ -73,7 +73,9 @@ Longer bars have a weight of 3 too: on every third beat in bars of 9, 12 and so 
 
 Rests never clash, and any overlap counts. So a tune that's mostly rests may be best where the groups barely sing together. For two groups, `C4 D4 E4 F4 | G4 r:3 | r:4` is best at 4 beats, where they sing together for one beat in twelve. Listen to the WAV, and try another `--spacing`.
 
-A repair moves one unlocked note, along with any copies of it, by up to a major third, to a pitch that the tune already uses. A change is skipped if it would make the round mostly unison, at the spacing in use, when it wasn't so just before. Each repair is the single change that helps most and isn't skipped, so a cleverer combination may exist.
+Unison never clashes, but it doesn't make a round. *Real harmony* means that pairs of groups are on different notes, octaves aside, for more than half of the time that they both sing, and that no two groups are always in unison. They are if, at every moment of the loop, they're on the same note, octaves aside, or both resting. That can happen when a tune is written out for two verses. A spacing without real harmony is listed after the others, and its row says why.
+
+A repair moves one unlocked note, along with any copies of it, by up to a major third, to a pitch that the tune already uses. A change is skipped if the round makes real harmony at the spacing in use, and wouldn't after it. Each repair is the single change that helps most and isn't skipped, so a cleverer combination may exist.
 
 The report closes with a verdict on your tune. If any change is suggested, there are two, both at the spacing in use: "As written" and "With the changes".
 
@@ -82,9 +84,9 @@ The report closes with a verdict on your tune. If any change is suggested, there
 These are proved for every tune, once it has been read:
 
 - **The score** counts every pair of groups over one whole loop, including the wrap, just as "How clashes are scored" says.
-- **Spacings.** Every spacing that brings the last group in before the first has finished gets its true score, and its true time in clashes and in unison. If any makes real harmony, the best is one of those, and none of them scores lower. Real harmony means that pairs of groups are on different notes, octaves aside, for more than half of the time that they both sing.
+- **Spacings.** Every spacing that brings the last group in before the first has finished gets its true score, and its true time in clashes and in unison. If any makes real harmony, the best is one of those, and none of them scores lower. So no two groups are then always in unison at the best spacing.
 - **A repair** never changes the rhythm or a locked note, and always lowers the score. It moves just one note and its copies, by at most a major third, to a pitch that the tune uses. No note moves twice in one run.
-- **The choice of repairs.** A change that would turn real harmony into mostly unison is skipped. Each repair is the best single change of the rest. Repairs only stop short of `--changes` when none of those helps.
+- **The choice of repairs.** A change that would take away real harmony is skipped. Each repair is the best single change of the rest. Repairs only stop short of `--changes` when none of those helps.
 - **Phrases.** Every copy keeps the same pitches, lengths and locks as its phrase, and no repair changes which notes are in a phrase or a copy.
 - **Clashes.** Each moment at which two groups clash is listed exactly once, and no other moment is. Each clash has the right groups, notes, places, length, interval and points, and is marked if it's at the wrap. The worst comes first, and they add up to the score.
 - **The sound.** Every group sings the same sound twice, starting at its entry, and nobody is cut off. Each note fills exactly its place, and rests are silent. The groups stand from left to right, and the mix can't clip.
@@ -96,7 +98,7 @@ These are only tested:
 - **Reading** the options and the tune, including its pitches, bar lines, phrases and copies. Also that, with `--changes 0`, phrases give the same report and WAV as the tune written out in full.
 - **Turning the results into text.** The figures behind the report are proved, but not what it prints, such as bar numbers, percentages and the verdicts' words. Nor is it proved that the printed or saved tune reads back with the right notes and phrases.
 - **Turning the sound into a file:** that each note sounds at its pitch, and that the WAV is complete and well formed. Also that a tune is only refused as too long if a WAV can't hold it.
-- **Saving:** that each file gets the name that you gave, that the tune and the WAV can't share a file, that no file changes if a name is refused from the start, and that a file which is left alone does hold the tune. Also that `--save-tune` changes nothing else in the WAV or the report.
+- **Saving:** that each file gets the name that you gave, that the tune and the WAV can't share a file, that no file changes if a name is refused from the start, and that a file which is left alone does hold the tune. Also which names count as streams, and which links lead nowhere, and that `--save-tune` changes nothing else in the WAV or the report.
 - **Order:** how ties are broken, and the order of the spacings after the best.
 
 The check on your files has two gaps. It can't tell your own recording from an old round, so any WAV at `--out` may be replaced. And an instant is left at the very end. `--out` is checked before the mixing, and again once the whole sound is on the disk under a hidden name. A tune that lands between that last check and the rename that follows is lost. So is one that a program goes on to write into a file that was still empty at that check. `--save-tune` takes a free name in one step, on an ordinary disk, so it has no such instant unless you name a device, a pipe or a folder and a file takes its place just then.

@@ -69,7 +69,7 @@ pub spec fn stays_close(original: Tune, after: Tune) -> Bool {
   }
 }
 
-// The groups made real harmony before the change, and are mostly in unison after it.
+// The groups made real harmony before the change, and don't after it.
 pub spec fn spoils_harmony(before: Tune, after: Tune, round: Round) -> Bool {
   spacings.makes_harmony(score.timeline(before), round)
     and not spacings.makes_harmony(score.timeline(after), round)

@@ -60,7 +60,8 @@ fn rating_row(song: Tune, rating: Rating) -> List<Text> {
   var row: List<Text> = ["  {spacing_name(song, rating.round)}", "{rating.score}"]
   if blend.together == 0 { return row + ["-", "-", "the groups never sing together"] }
   row += [percent(blend.clashing, blend), percent(blend.in_unison, blend)]
-  if blend.is_thin() { row.push("mostly unison") }
+  if blend.is_mostly_unison() { return row + ["mostly unison"] }
+  if blend.has_doubled_part { row.push("two groups always in unison") }
   row
 }
 
@@ -174,8 +175,12 @@ pub fn clash_list(song: Tune, round: Round, found: [Clash]) -> Text {
 
 fn verdict(blend: Blend) -> Text {
   if blend.together == 0 { return "It isn't a round: the groups never sing together.\n" }
-  if blend.is_thin() {
+  if blend.is_mostly_unison() {
     return "It's hardly a round: the groups are mostly in unison.\n"
+  }
+
+  if blend.has_doubled_part {
+    return "It's hardly a round: two groups are always in unison.\n"
   }
 
   if blend.clashing == 0 { return "It makes a round, with no clashes at all!\n" }

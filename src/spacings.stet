@@ -1,19 +1,29 @@
 // Rates every entry spacing, and puts them in order.
+part proofs/spacings
+
 import ./score { Groups, Measure, Round, Spacing, Tick }
 import ./tune { Tune, ticks_per_beat }
 
-// `together` is how long pairs of groups both sing, in ticks added up over the pairs. The other
-// fields say how much of that clashes, and how much is on the same note or its octave.
-pub data Blend { together: Int = 0, clashing: Int = 0, in_unison: Int = 0 }
+// `together` is how long pairs of groups both sing, in ticks added up over the pairs. The next two
+// say how much of that clashes, and how much is on the same note or its octave. A part is doubled
+// if two groups are always in unison.
+pub data Blend {
+  together: Int = 0,
+  clashing: Int = 0,
+  in_unison: Int = 0,
+  has_doubled_part: Bool = false,
+}
 
 pub data Rating { round: Round, score: Int, blend: Blend, is_whole_bars: Bool }
 
-// Unison never clashes, and nor does taking turns, but neither makes a round.
-pub fn Blend.is_thin(self) -> Bool {
+pub fn Blend.is_mostly_unison(self) -> Bool {
   claim result == (2 * @in_unison >= @together)
 
   @in_unison >= @together - @in_unison
 }
+
+// Unison never clashes, and nor does taking turns, but neither makes a round.
+pub fn Blend.is_thin(self) -> Bool { @is_mostly_unison() or @has_doubled_part }
 
 // The total over every pair of groups, for one whole turn of the loop.
 pub spec fn measured(what: Measure, line: [Tick], round: Round) -> Int {
@@ -24,6 +34,7 @@ pub spec fn is_blend_of(line: [Tick], round: Round, found: Blend) -> Bool {
   found.together == measured(:together, line, round)
     and found.clashing == measured(:clashing, line, round)
     and found.in_unison == measured(:in_unison, line, round)
+    and found.has_doubled_part == not all_parts_differ(line, round)
 }
 
 // They're on the same note, octaves aside, or both resting.
@@ -91,11 +102,42 @@ fn pair_blend(line: [Tick], lag: Int) -> Blend {
   found
 }
 
+// Whether a group that's `lag` ticks behind another is always in unison with it.
+fn is_double(line: [Tick], lag: Int) -> Bool {
+  claim result == always_in_unison(line, 0, lag)
+
+  for tick, leader in line {
+    invariant every now in 0..tick {
+      is_alike(score.singing(line, 0, now), score.singing(line, lag, now))
+    }
+
+    follower = score.behind(line, tick, lag)
+    if leader.key.map(key => key % 12) != follower.key.map(key => key % 12) { return false }
+  }
+
+  true
+}
+
+// Pairs that are equally far apart hear the same, so it's enough to try those with the first group.
+fn has_doubled_part(line: [Tick], round: Round) -> Bool {
+  claim result == not all_parts_differ(line, round)
+
+  spec gap = round.spacing * ticks_per_beat
+  for group in 1..round.groups {
+    invariant every later in 1..group { not always_in_unison(line, 0, later * gap) }
+
+    if is_double(line, round.entry(group)) { return true }
+  }
+
+  proof first_group_stands_for_all(line, gap, round.groups)
+  false
+}
+
 pub fn blend(line: [Tick], round: Round) -> Blend {
   claim is_blend_of(line, round, result)
 
   spec gap = round.spacing * ticks_per_beat
-  var found = Blend {}
+  var found = Blend { has_doubled_part: has_doubled_part(line, round) }
   for apart in 1..round.groups {
     invariant found.together == score.by_distance(:together, line, gap, round.groups, apart)
     invariant found.clashing == score.by_distance(:clashing, line, gap, round.groups, apart)
