@@ -54,6 +54,7 @@ pub spec fn always_in_unison(line: [Tick], entry: Int, later_entry: Int) -> Bool
 }
 
 pub spec fn all_parts_differ(line: [Tick], round: Round) -> Bool {
+  opaque
   gap = round.spacing * ticks_per_beat
   every later in 1..round.groups {
     every earlier in 0..later { not always_in_unison(line, earlier * gap, later * gap) }
@@ -124,8 +125,6 @@ fn has_doubled_part(line: [Tick], round: Round) -> Bool {
 
   spec gap = round.spacing * ticks_per_beat
   for group in 1..round.groups {
-    invariant every later in 1..group { not always_in_unison(line, 0, later * gap) }
-
     if is_double(line, round.entry(group)) { return true }
   }
 

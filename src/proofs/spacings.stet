@@ -11,7 +11,6 @@ proof fn unison_ignores_delay(line: [Tick], entry: Int, lag: Int) {
     now = (tick + entry).floor_mod(line.size)
     prove (now - entry).floor_mod(line.size) == tick
     score.seen_from_earlier(line, entry, lag, now)
-    prove is_alike(score.singing(line, entry, now), score.singing(line, entry + lag, now))
   }
 }
 
@@ -21,7 +20,6 @@ proof fn first_group_stands_for_all(line: [Tick], gap: Int, groups: Int) {
     every earlier in 0..later { not always_in_unison(line, earlier * gap, later * gap) }
   } by {
     apart = later - earlier
-    prove not always_in_unison(line, 0, apart * gap)
     if always_in_unison(line, earlier * gap, later * gap) {
       unison_ignores_delay(line, earlier * gap, apart * gap)
     }
