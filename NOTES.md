@@ -1,7 +1,7 @@
 # Notes
 
 ## Open questions about the spec
-None.
+- Is `-t /dev/stdout > file` a device, which keeps its answer, or an empty file, which is refused? It's taken as a device, since the shell has only just made or emptied that file.
 
 ## Rules that must always hold
 1. Every group sings exactly the same notes and lengths, offset by its entry.
@@ -10,7 +10,7 @@ None.
 4. Each repair lowers the total clash score, with the changed note sung by every group, and in every copy of its phrase.
 5. Every clash between any two groups is counted and listed, including those where the tune wraps around to its beginning.
 6. No spacing that makes real harmony has a lower score than the one I'm told is best.
-7. None of my tunes is ever overwritten, and `--save-tune` overwrites nothing at all.
+7. None of my tunes is ever overwritten, and `--save-tune` overwrites nothing at all. README.md gives the instant that can't be covered.
 8. A suggested change never turns real harmony into mostly unison, or into two groups always in unison.
 9. The "As written" verdict is the one that I'd get with `--changes 0`.
 10. Every copy of a phrase has the same notes, whatever is changed.

@@ -98,7 +98,7 @@ These are only tested:
 - **Reading** the options and the tune, including its pitches, bar lines, phrases and copies. Also that, with `--changes 0`, phrases give the same report and WAV as the tune written out in full.
 - **Turning the results into text.** The figures behind the report are proved, but not what it prints, such as bar numbers, percentages and the verdicts' words. Nor is it proved that the printed or saved tune reads back with the right notes and phrases.
 - **Turning the sound into a file:** that each note sounds at its pitch, and that the WAV is complete and well formed. Also that a tune is only refused as too long if a WAV can't hold it.
-- **Saving:** that each file gets the name that you gave, that the tune and the WAV can't share a file, that no file changes if a name is refused from the start, and that a file which is left alone does hold the tune. Also which names count as streams, and which links lead nowhere, and that `--save-tune` changes nothing else in the WAV or the report.
+- **Saving:** that each file gets the name that you gave, that the tune and the WAV can't share a file, that no file changes if a name is refused from the start, and that a file which is left alone does hold the tune. Also that the second check on `--out` comes in time to save a tune, which names count as streams, which links lead nowhere, and that `--save-tune` changes nothing else in the WAV or the report.
 - **Order:** how ties are broken, and the order of the spacings after the best.
 
 The check on your files has two gaps. It can't tell your own recording from an old round, so any WAV at `--out` may be replaced. And an instant is left at the very end. `--out` is checked before the mixing, and again once the whole sound is on the disk under a hidden name. A tune that lands between that last check and the rename that follows is lost. So is one that a program goes on to write into a file that was still empty at that check. `--save-tune` takes a free name in one step, on an ordinary disk, so it has no such instant unless you name a device, a pipe or a folder and a file takes its place just then.
