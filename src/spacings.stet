@@ -54,7 +54,6 @@ pub spec fn always_in_unison(line: [Tick], entry: Int, later_entry: Int) -> Bool
 }
 
 pub spec fn all_parts_differ(line: [Tick], round: Round) -> Bool {
-  opaque
   gap = round.spacing * ticks_per_beat
   every later in 1..round.groups {
     every earlier in 0..later { not always_in_unison(line, earlier * gap, later * gap) }
@@ -64,6 +63,7 @@ pub spec fn all_parts_differ(line: [Tick], round: Round) -> Bool {
 // Pairs of groups are on different notes for more than half of the time that they both sing, and no
 // two groups are always in unison.
 pub spec fn makes_harmony(line: [Tick], round: Round) -> Bool {
+  opaque
   2 * measured(:in_unison, line, round) < measured(:together, line, round)
     and all_parts_differ(line, round)
 }
