@@ -1,7 +1,6 @@
 // The command: it reads the arguments and the tune, saves its files and prints the report.
 import cli
 import file_changes
-import file_details
 import io
 import system
 import ./clashes
@@ -9,6 +8,9 @@ import ./notation
 import ./recording { Recording }
 import ./repairs
 import ./report
+import ./saving/names
+import ./saving/sound_file
+import ./saving/tune_file
 import ./score { Groups, Round, Spacing }
 import ./spacings { Rating }
 import ./tune { Tune }
@@ -24,11 +26,14 @@ claim never uses files except [
   file_changes.Writer.sync,
 ]
 
-claim before io.save_with(out, _, _) { last holds_no_tune(out) returned true }
-claim before file_changes.save_by_writer(out, _, _) { last holds_no_tune(out) returned true }
+claim before io.save_with(out, _, _) { last sound_file.holds_no_tune(out) returned true }
 
-// Only the sound replaces a file. The tune's text goes to a new name, or else to a device.
-claim before io.save(path, _, _) { last is_special(path) returned true }
+claim before file_changes.save_by_writer(out, _, _) {
+  last sound_file.holds_no_tune(out) returned true
+}
+
+// Only the sound replaces a file. The tune's text goes to a new name, or else to a stream.
+claim before io.save(path, _, _) { last names.is_stream_or_folder(path) returned true }
 
 // Tests whether a tune works as a round.
 data Options {
@@ -49,26 +54,18 @@ Options is cli.Cli {
   save_tune as "-t --save-tune FILE"
 }
 
-// The ways that a run can fail. A Text is the message for the user.
-type Failure =
-  | bad_tune(Text)
-  | too_long
-  | out_is_tune
-  | out_may_be_tune
-  | name_taken
-  | one_file_for_both
-  | read_failed(Text)
-  | write_failed(Text)
+// The ways that a run can fail, other than in saving a file. A Text is the message for the user.
+type Failure = bad_tune(Text) | too_long | read_failed(Text) | report_lost(Text)
 
-// Fails if `out` is the file that the tune comes from, by any name, or through `< file`.
+// Fails if `out` is the file that the tune comes from.
 fn read_input(path: Path?, out: Path) -> List<u8> {
   if path is some(named) {
-    if io.is_same_file(named, out) { fail Failure.out_is_tune }
+    sound_file.check_not_named(out, named)
     return io.reader(named).read_all()
   }
 
   file = io.open_stdin() else return io.read_stdin()
-  if io.stat(out) is some(target) and target.is_same_file(file.stat()) { fail Failure.out_is_tune }
+  sound_file.check_not_opened(out, file)
   file.read_all()
 }
 
@@ -103,140 +100,6 @@ fn choose_round(song: Tune, ratings: [Rating], options: Options) -> Round {
   Round { groups: options.groups, spacing }
 }
 
-spec fn had_nothing_to_lose(path: Path) -> Bool {
-  any io.stat(asked) returned stat {
-    asked == path and if stat is some(found) { found.kind is not :file or found.size == 0 }
-  }
-}
-
-spec fn began_as_wav(path: Path) -> Bool {
-  any io.File.read_exact(file, at, _) returned got {
-    file.name == path.display()
-      and at == 0
-      and got is some(start)
-      and start.size == 12
-      and start.starts_with("RIFF")
-      and start.ends_with("WAVE")
-  }
-}
-
-// Whether the file is missing, empty, a WAV, or a device such as /dev/null.
-fn holds_no_tune(path: Path) -> Bool {
-  claim if succeeds and result { had_nothing_to_lose(path) or began_as_wav(path) }
-
-  found = io.stat(path) else return true
-  if found.kind is not :file or found.size == 0 { return true }
-  start = io.open(path).read_exact(0, 12) else return false
-  start.starts_with("RIFF") and start.ends_with("WAVE")
-}
-
-// A shell's `> file` makes such a name lead to an empty file, but it's still only a stream.
-fn is_stream_name(name: Str) -> Bool {
-  name is "/dev/stdout" | "/dev/stderr" or name.strip_prefix("/dev/fd/")?.to_u64() is not none
-}
-
-// Whether the name leads to a folder, a pipe or a device.
-fn is_special(path: Path) -> Bool {
-  claim if succeeds and result {
-    any io.stat(asked) returned some(found) {
-      asked == path
-        and (found.kind is not :file or (found.size == 0 and is_stream_name(path.display())))
-    }
-  }
-
-  found = io.stat(path) else return false
-  found.kind is not :file or (found.size == 0 and is_stream_name(path.display()))
-}
-
-fn check_no_tune(out: Path) {
-  if not holds_no_tune(out) { fail Failure.out_may_be_tune }
-}
-
-fn write_sound(sound: Recording, out: Path) {
-  claim if succeeds {
-    io.save_with returned _ or file_changes.save_by_writer returned _
-  }
-
-  // However long the mixing and the disk take, the file is looked at once they're done.
-  claim if succeeds {
-    Recording.write_wav returned _
-      and after Recording.write_wav returned _ { last holds_no_tune(out) returned true }
-      and after file_changes.Writer.sync returned _ { last holds_no_tune(out) returned true }
-  }
-
-  check_no_tune(out)
-
-  // A Writer can't be /dev/null.
-  if is_special(out) {
-    return io.save_with(out, add => {
-      sound.write_wav(add)
-      check_no_tune(out)
-    })
-  }
-
-  file_changes.save_by_writer(out, writer => {
-    sound.write_wav(bytes => writer.add(bytes))
-    writer.sync()  // Otherwise the save would do this after the check, and it can take seconds.
-    check_no_tune(out)
-  })
-}
-
-// Returns the line that tells the user what was saved.
-fn save_sound(sound: Recording, round: Round, out: Path) -> Text {
-  write_sound(sound, out) catch io.Error(e) { fail Failure.write_failed("{e}") }
-  "Saved {out}: {sound.seconds().with_noun("second", "seconds")}, with group 1 on the left and group {round.groups} on the right.\n"
-}
-
-fn already_holds(path: Path, text: Str) -> Bool {
-  found = io.stat(path) else return false
-  if found.kind is not :file or found.size != text.size { return false }
-  held = io.read(path) catch io.Error { reason: :denied, .. } { return false }
-  held == text.bytes
-}
-
-// Fails where `save_text` would refuse the name, but changes nothing.
-fn check_not_taken(text: Str, path: Path) {
-  claim if succeeds {
-    io.exists(path) returned false
-      or already_holds(path, text) returned true
-      or is_special(path) returned true
-  }
-
-  if io.exists(path) and not already_holds(path, text) and not is_special(path) {
-    fail Failure.name_taken
-  }
-}
-
-fn save_text(text: Str, path: Path) {
-  // Trying this first means that two runs can't both find the name free.
-  io.save_new(path, text) catch io.Error { reason: :exists, .. } {
-    if already_holds(path, text) { return }
-    if not is_special(path) { fail Failure.name_taken }
-    io.save(path, text)
-  }
-}
-
-// Unlike `io.is_same_file`, this also works on files that don't exist yet.
-fn is_one_file(first: Path, second: Path) -> Bool {
-  io.is_same_file(first, second) or (io.is_within(first, second) and io.is_within(second, first))
-}
-
-// Whether this is a link to something that's missing, or is in a circle of links.
-fn leads_nowhere(path: Path) -> Bool {
-  if io.stat_no_follow(path)?.kind != :link { return false }
-  target = io.stat(path) catch io.Error { reason: :invalid, .. } { return true }
-  target is none
-}
-
-// Fails if this name won't do for any tune.
-fn check_name(path: Path, out: Path) {
-  if leads_nowhere(path) { fail Failure.name_taken }
-
-  // The sound is saved through a link, even to a file that isn't there yet.
-  sound_file = if leads_nowhere(out) { file_details.resolve_link(out) } else { out }
-  if is_one_file(path, sound_file) { fail Failure.one_file_for_both }
-}
-
 // Whether this is the round that was chosen, and the tune that was read with all its repairs made.
 spec fn is_outcome(options: Options, song: Tune, repaired: Tune, round: Round) -> Bool {
   choose_round(song, spacings.ranked(song, options.groups), options) returns chosen
@@ -261,17 +124,17 @@ fn run(options: Options) {
   }
 
   // The text that's saved is written from the tune that was recorded, after the WAV.
-  claim before io.save_new(_, text, _) { write_sound returned _ and writes_what_was_sung(text) }
-  claim before io.save(_, text, _) { write_sound returned _ and writes_what_was_sung(text) }
+  claim before io.save_new(_, text, _) { sound_file.save returned _ and writes_what_was_sung(text) }
+  claim before io.save(_, text, _) { sound_file.save returned _ and writes_what_was_sung(text) }
   claim if options.save_tune is none { io.save_new never called and io.save never called }
   claim if succeeds and options.save_tune is not none {
-    io.save_new returned _ or io.save returned _ or already_holds returned true
+    io.save_new returned _ or io.save returned _ or tune_file.already_holds returned true
   }
 
   // The WAV isn't touched until the name at --save-tune has been found fit for that text.
-  claim before write_sound(_, _) {
+  claim before sound_file.save(_, _) {
     if options.save_tune is some(file) {
-      any check_not_taken(text, path) returned _ {
+      any tune_file.check_before_sound(text, path) returned _ {
         path == file.path() and writes_what_was_sung(text)
       }
     }
@@ -309,9 +172,7 @@ fn run(options: Options) {
 
   out: Path = if options.out is some(file) { file.path() } else { "round.wav" }
   song = read_tune(options.tune.path(), out)
-  if options.save_tune is some(file) {
-    check_name(file.path(), out) catch io.Error(e) { fail Failure.write_failed("{e}") }
-  }
+  if options.save_tune is some(file) { tune_file.check_before_ranking(file.path(), out) }
 
   // Ranking a huge tune is slow, so don't start if even the shortest round couldn't be saved.
   _ = recording.length(song, Round { groups: 2, spacing: 1 }) catch _ { fail Failure.too_long }
@@ -322,17 +183,13 @@ fn run(options: Options) {
   repaired = repairs.applied(song, suggested.made)
   sound = Recording(repaired, round) catch _ { fail Failure.too_long }
   if options.save_tune is some(file) {
-    check_not_taken(notation.write(repaired), file.path()) catch io.Error(e) {
-      fail Failure.write_failed("{e}")
-    }
+    tune_file.check_before_sound(notation.write(repaired), file.path())
   }
 
-  var saved = save_sound(sound, round, out)
+  sound_file.save(sound, out)
+  var saved = report.saved_sound(out, sound.seconds(), round)
   if options.save_tune is some(file) {
-    save_text(notation.write(repaired), file.path()) catch io.Error(e) {
-      fail Failure.write_failed("{e}")
-    }
-
+    tune_file.save(notation.write(repaired), file.path())
     saved += report.saved_tune(file.text(), suggested.made.size)  // A Path prints without any /./
   }
 
@@ -346,7 +203,7 @@ fn run(options: Options) {
     report.verdicts(as_written, with_changes) + saved,
   ]
   io.with_stdout(add => add(sections.join("\n"))) catch e {
-    fail Failure.write_failed("the report is incomplete: {e}")
+    fail Failure.report_lost("the report is incomplete: {e}")
   }
 }
 
@@ -358,16 +215,14 @@ fn main() -> u8 {
   options = cli.read<Options>("round") catch e { return cli.report(e) }
   run(options) catch failure {
     return match failure {
-      :bad_tune(message) => report_error(1, message)
-      :too_long => report_error(1, "the round is too long for a WAV, which holds about 6.7 hours")
-      :out_is_tune => report_error(2, "the sound would overwrite the tune, so choose another --out")
-      :out_may_be_tune => report_error(2, "--out isn't a WAV and may be a tune, so choose another")
-      :name_taken =>
-        report_error(2, "--save-tune needs a new name, since it never replaces anything")
-      :one_file_for_both =>
-        report_error(2, "the tune would overwrite the sound, so --save-tune needs a new name")
-      :read_failed(message) => report_error(2, message)
-      :write_failed(message) => report_error(3, message)
+      Failure(:bad_tune(message)) => report_error(1, message)
+      Failure(:too_long) =>
+        report_error(1, "the round is too long for a WAV, which holds about 6.7 hours")
+      Failure(:read_failed(message)) => report_error(2, message)
+      sound_file.Refusal(refusal) => report_error(2, refusal.message)
+      tune_file.Refusal(refusal) => report_error(2, refusal.message)
+      io.Error(not_saved) => report_error(3, "{not_saved}")
+      Failure(:report_lost(message)) => report_error(3, message)
     }
   }
 

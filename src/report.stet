@@ -203,6 +203,11 @@ pub fn verdicts(written: Blend, repaired: Blend?) -> Text {
 
 fn uncapitalized(sentence: Str) -> Text { "{sentence[..1].lower_ascii()}{sentence[1..]}" }
 
+pub fn saved_sound(out: Path, seconds: Int, round: Round) -> Text {
+  length = seconds.with_noun("second", "seconds")
+  "Saved {out}: {length}, with group 1 on the left and group {round.groups} on the right.\n"
+}
+
 pub fn saved_tune(file_name: Str, change_count: Size) -> Text {
   count = if change_count == 0 { "no changes" } else { change_count.with_noun("change", "changes") }
   "Saved {file_name}: the tune, with {count}.\n"
