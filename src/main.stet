@@ -6,13 +6,13 @@ import system
 import ./clashes
 import ./notation
 import ./recording { Recording }
-import ./repairs
+import ./repairs { Suggestions }
 import ./report
 import ./saving/names
 import ./saving/sound_file
 import ./saving/tune_file
 import ./score { Groups, Round, Spacing }
-import ./spacings { Rating }
+import ./spacings { Blend, Rating }
 import ./tune { Tune }
 
 // Nothing is ever written over a tune, even one that wasn't read. `save_new` replaces no file.
@@ -54,8 +54,8 @@ Options is cli.Cli {
   save_tune as "-t --save-tune FILE"
 }
 
-// The ways that a run can fail, other than in saving a file. A Text is the message for the user.
-type Failure = bad_tune(Text) | too_long | read_failed(Text) | report_lost(Text)
+// Each holds the message for the user. Other modules have their own failures, which `main` lists.
+type Failure = too_short(Text) | read_failed(Text) | report_lost(Text)
 
 // Fails if `out` is the file that the tune comes from.
 fn read_input(path: Path?, out: Path) -> List<u8> {
@@ -71,13 +71,7 @@ fn read_input(path: Path?, out: Path) -> List<u8> {
 
 fn read_tune(path: Path?, out: Path) -> Tune {
   bytes = read_input(path, out) catch io.Error(e) { fail Failure.read_failed("{e}") }
-  notation.parse(bytes.utf8_lossy()) catch e {
-    fail match e {
-      notation.Mistake(at) => Failure.bad_tune("line {at.line}, at {at.word}: {at.problem.advice}")
-      notation.NoNotes(_) => Failure.bad_tune("the tune has no notes to sing")
-      recording.TooLong(_) => Failure.too_long
-    }
-  }
+  notation.parse(bytes.utf8_lossy())
 }
 
 fn choose_round(song: Tune, ratings: [Rating], options: Options) -> Round {
@@ -91,13 +85,73 @@ fn choose_round(song: Tune, ratings: [Rating], options: Options) -> Round {
 
   too_short =
     "a tune of {report.duration(song.ticks())} is over before group {options.groups} comes in"
-  best = ratings.first() else fail Failure.bad_tune(too_short)
+  best = ratings.first() else fail Failure.too_short(too_short)
   spacing = options.spacing else return best.round
   if spacing > ratings.size {
-    fail Failure.bad_tune("{too_short}, unless --spacing is at most {ratings.size}")
+    fail Failure.too_short("{too_short}, unless --spacing is at most {ratings.size}")
   }
 
   Round { groups: options.groups, spacing }
+}
+
+// `song` is the tune as it was read, and `repaired` has all the suggested changes.
+type Findings {
+  song: Tune,
+  ratings: List<Rating>,
+  round: Round,
+  suggested: Suggestions,
+  repaired: Tune,
+}
+
+// Ranks the spacings, and repairs the one in use.
+fn study(take song: Tune, options: Options) -> Findings {
+  // Ranking a huge tune is slow, so don't start if even the shortest round couldn't be saved.
+  _ = recording.length(song, Round { groups: 2, spacing: 1 })
+
+  ratings = spacings.ranked(song, options.groups)
+  round = choose_round(song, ratings, options)
+  suggested = repairs.suggest(song, round, options.changes)
+  repaired = repairs.applied(song, suggested.made)
+  Findings { song, ratings, round, suggested, repaired }
+}
+
+// Returns the report's lines on what was saved.
+fn save_files(findings: Findings, out: Path, options: Options) -> Text {
+  sound = Recording(findings.repaired, findings.round)
+  sound_line = report.saved_sound(out, sound.seconds(), findings.round)
+  file = options.save_tune else {
+    sound_file.save(sound, out)
+    return sound_line
+  }
+
+  text = notation.write(findings.repaired)
+  tune_file.check_before_sound(text, file.path())
+  sound_file.save(sound, out)
+  tune_file.save(text, file.path())
+
+  // The name is given as it was typed. A Path would print without any /./
+  sound_line + report.saved_tune(file.text(), findings.suggested.made.size)
+}
+
+fn print_report(findings: Findings, saved: Str) {
+  Findings { song, ratings, round, suggested, repaired } = findings
+  as_written = spacings.blend(score.timeline(song), round)
+  with_changes: Blend? = if suggested.made.is_empty() {
+    none
+  } else {
+    spacings.blend(score.timeline(repaired), round)
+  }
+
+  sections = [
+    report.summary(song),
+    report.ranking(song, ratings, round),
+    report.changes(song, round, suggested),
+    report.clash_list(repaired, round, clashes.find(repaired, round)),
+    report.verdicts(as_written, with_changes) + saved,
+  ]
+  io.with_stdout(add => add(sections.join("\n"))) catch e {
+    fail Failure.report_lost("the report is incomplete: {e}")
+  }
 }
 
 // Whether this is the round that was chosen, and the tune that was read with all its repairs made.
@@ -173,38 +227,9 @@ fn run(options: Options) {
   out: Path = if options.out is some(file) { file.path() } else { "round.wav" }
   song = read_tune(options.tune.path(), out)
   if options.save_tune is some(file) { tune_file.check_before_ranking(file.path(), out) }
-
-  // Ranking a huge tune is slow, so don't start if even the shortest round couldn't be saved.
-  _ = recording.length(song, Round { groups: 2, spacing: 1 }) catch _ { fail Failure.too_long }
-
-  ratings = spacings.ranked(song, options.groups)
-  round = choose_round(song, ratings, options)
-  suggested = repairs.suggest(song, round, options.changes)
-  repaired = repairs.applied(song, suggested.made)
-  sound = Recording(repaired, round) catch _ { fail Failure.too_long }
-  if options.save_tune is some(file) {
-    tune_file.check_before_sound(notation.write(repaired), file.path())
-  }
-
-  sound_file.save(sound, out)
-  var saved = report.saved_sound(out, sound.seconds(), round)
-  if options.save_tune is some(file) {
-    tune_file.save(notation.write(repaired), file.path())
-    saved += report.saved_tune(file.text(), suggested.made.size)  // A Path prints without any /./
-  }
-
-  as_written = spacings.blend(score.timeline(song), round)
-  with_changes = suggested.made.last().map(last => spacings.blend(score.timeline(last.tune), round))
-  sections = [
-    report.summary(song),
-    report.ranking(song, ratings, round),
-    report.changes(song, round, suggested),
-    report.clash_list(repaired, round, clashes.find(repaired, round)),
-    report.verdicts(as_written, with_changes) + saved,
-  ]
-  io.with_stdout(add => add(sections.join("\n"))) catch e {
-    fail Failure.report_lost("the report is incomplete: {e}")
-  }
+  findings = study(song, options)
+  saved = save_files(findings, out, options)
+  print_report(findings, saved)
 }
 
 fn report_error(exit_code: u8, message: Str) -> u8 {
@@ -215,9 +240,11 @@ fn main() -> u8 {
   options = cli.read<Options>("round") catch e { return cli.report(e) }
   run(options) catch failure {
     return match failure {
-      Failure(:bad_tune(message)) => report_error(1, message)
-      Failure(:too_long) =>
+      notation.Mistake(at) => report_error(1, "line {at.line}, at {at.word}: {at.problem.advice}")
+      notation.NoNotes(_) => report_error(1, "the tune has no notes to sing")
+      recording.TooLong(_) =>
         report_error(1, "the round is too long for a WAV, which holds about 6.7 hours")
+      Failure(:too_short(message)) => report_error(1, message)
       Failure(:read_failed(message)) => report_error(2, message)
       sound_file.Refusal(refusal) => report_error(2, refusal.message)
       tune_file.Refusal(refusal) => report_error(2, refusal.message)
