@@ -7,12 +7,18 @@ import server/scenarios {
 import sim
 import ./samples { Mark, Sample }
 
-const whole_report: [u8] = embed "../test/whole_report.txt"
+const reports = embed "../test/reports/"
 const frere_jacques: [u8] = embed "../tunes/frere-jacques-phrases.txt"
 const scale = "tempo: 1000\nC4! D4 E4 F4 | G4 F4 E4:3/2 r:0.5  # up and down\n"
 
 fn with_tool(scene: fn()) {
   scenarios.run(main, autostart: false, files: [("tune", scale)], scene)
+}
+
+// A run that succeeds, and prints just what's in test/reports/NAME.txt.
+fn whole_report(name: Str) -> CommandResult {
+  (_, bytes) = reports.first_where(((file, _)) => file == "{name}.txt") else panic("no {name}.txt")
+  CommandResult { stdout: bytes.utf8_lossy() }
 }
 
 fn refusal(exit_code: u8, message: Str) -> CommandResult {
@@ -70,7 +76,7 @@ test "a long last bar is refused if a bar line closes it, or else queried" with 
 test "the whole report" with scenarios {
   with_tool(() => {
     result = run_command("- -g 2 -s 4 -c 1", input: "tempo: 1000\nC4:2! F4:2! | G4:4! | B4:2 E4:2")
-    expect result == CommandResult { stdout: whole_report.utf8_lossy() }
+    expect result == whole_report("every_section")
   })
 }
 
@@ -225,148 +231,29 @@ test "a tune that's too long to save is refused before it's ranked" with scenari
 
 test "a tune is left alone if the only changes that help lead to unison" with scenarios {
   with_tool(() => {
-    expected = """
-      The tune has 8 notes and lasts 8 beats, 4 to a bar.
-
-      Entry spacings for 2 groups, best first:
-        Spacing          Clash score  Clashing  Unison
-        2 beats                  120       12%     37%
-        6 beats                  120       12%     37%
-        4 beats (1 bar)          192       25%      0%
-        1 beat                   384       37%      0%
-        3 beats                  384       37%      0%
-        5 beats                  384       37%      0%
-        7 beats                  384       37%      0%
-
-      Best: a new group every 2 beats.
-      Whole bars are easier to cue, and the best of those is 4 beats (1 bar).
-
-      The only small changes that help would leave the groups mostly in unison.
-
-      1 clash remains, for a score of 120:
-        Score  Groups  Group ahead       Group behind      Clash
-          120  1+2     G4, bar 1 beat 1  F4, bar 2 beat 3  major second for 1 beat  (wrap)
-      (wrap): the group ahead has started the tune again.
-
-      It makes a round: two groups clash 12% of the time, which passes by easily.
-      Saved round.wav: 11 seconds, with group 1 on the left and group 2 on the right.
-      """
     expect run_command("- -g 2", input: "G4 E4 G4 C4 | D4 C4 F4 E4 |\n")
-      == CommandResult { stdout: "{expected}\n" }
+      == whole_report("only_unison_helps")
   })
 }
 
 test "a rough round gets a verdict as written, and another with the changes" with scenarios {
   with_tool(() => {
-    expected = """
-      The tune has 8 notes and lasts 8 beats, 4 to a bar.
-
-      Entry spacings for 3 groups, best first:
-        Spacing  Clash score  Clashing  Unison
-        3 beats          564       20%     37%
-        2 beats         1224       50%     25%
-        1 beat          1524       54%     20%
-
-      Best: a new group every 3 beats.
-
-      Suggested changes, for every group to sing:
-        Where         Change    Clash score
-        bar 1 beat 3  E4 to C4  564 to 384
-
-      The tune with those changes:
-      beats: 4
-      tempo: 100
-      C4 F4 C4 F4 | F4 G4 F4 G4 |
-
-      3 clashes remain, for a score of 384:
-        Score  Groups   Group ahead       Group behind      Clash
-          240  1+2 2+3  G4, bar 2 beat 4  F4, bar 2 beat 1  major second for 1 beat
-           72  1+3      F4, bar 1 beat 4  G4, bar 2 beat 2  major second for 1 beat  (wrap)
-           72  1+3      G4, bar 2 beat 4  F4, bar 1 beat 2  major second for 1 beat
-      (wrap): the group ahead has started the tune again.
-
-      As written, it makes a rough round: two groups clash 20% of the time.
-      With the changes, it makes a rough round: two groups clash 16% of the time.
-      Saved round.wav: 14 seconds, with group 1 on the left and group 3 on the right.
-      """
     expect run_command("- -g 3", input: "C4 F4 E4 F4 | F4 G4 F4 G4 |\n")
-      == CommandResult { stdout: "{expected}\n" }
+      == whole_report("rough_both_ways")
   })
 }
 
 test "a repair keeps the harmony, and both verdicts say so" with scenarios {
   with_tool(() => {
-    expected = """
-      The tune has 8 notes and lasts 8 beats, 4 to a bar.
-
-      Entry spacings for 2 groups, best first:
-        Spacing          Clash score  Clashing  Unison
-        3 beats                  120       12%     37%
-        5 beats                  120       12%     37%
-        2 beats                  240       25%      0%
-        6 beats                  240       25%      0%
-        4 beats (1 bar)          288       50%     25%
-        1 beat                   312       37%     12%
-        7 beats                  312       37%     12%
-
-      Best: a new group every 3 beats.
-      Whole bars are easier to cue, and the best of those is 4 beats (1 bar).
-
-      Suggested changes, for every group to sing:
-        Where         Change    Clash score
-        bar 1 beat 4  D4 to F4  120 to 0
-
-      The tune with those changes:
-      beats: 4
-      tempo: 100
-      C4 F4 G4 F4 | C4 G4 D4 C4 |
-
-      No clashes remain.
-
-      As written, it makes a round: two groups clash 12% of the time, which passes by easily.
-      With the changes, it makes a round, with no clashes at all!
-      Saved round.wav: 12 seconds, with group 1 on the left and group 2 on the right.
-      """
     expect run_command("- -g 2", input: "C4 F4 G4 D4 C4 G4 D4 C4\n")
-      == CommandResult { stdout: "{expected}\n" }
+      == whole_report("repair_keeps_harmony")
   })
 }
 
 test "both verdicts are at the spacing that was asked for" with scenarios {
   with_tool(() => {
-    expected = """
-      The tune has 8 notes and lasts 8 beats, 4 to a bar.
-
-      Entry spacings for 2 groups, best first:
-        Spacing          Clash score  Clashing  Unison
-        3 beats                  360       37%     37%
-        5 beats                  360       37%     37%
-        2 beats                  384       50%     25%
-        6 beats                  384       50%     25%
-        1 beat                   456       50%     25%
-        7 beats                  456       50%     25%
-        4 beats (1 bar)          144       25%     50%  mostly unison
-
-      Best: a new group every 3 beats.
-      Using 4 beats (1 bar), as you asked.
-
-      Suggested changes, for every group to sing:
-        Where         Change    Clash score
-        bar 1 beat 2  C4 to D4  144 to 0
-
-      The tune with those changes:
-      beats: 4
-      tempo: 100
-      D4 D4 G4 C4 | D4 D4 C4 C4 |
-
-      No clashes remain.
-
-      As written, it's hardly a round: the groups are mostly in unison.
-      With the changes, it's hardly a round: the groups are mostly in unison.
-      Saved round.wav: 13 seconds, with group 1 on the left and group 2 on the right.
-      """
     expect run_command("- -g 2 -s 4", input: "D4 C4 G4 C4 | D4 D4 C4 C4 |\n")
-      == CommandResult { stdout: "{expected}\n" }
+      == whole_report("verdicts_at_asked_spacing")
   })
 }
 
@@ -420,33 +307,10 @@ test "a dotted note is refused, and nothing is saved" with scenarios {
 
 test "the warning about a short last bar asks whether the tune is too long" with scenarios {
   with_tool(() => {
-    expected = """
-      The tune has 7 notes and lasts 7 beats, 4 to a bar.
-      It starts again 1 beat short of a whole bar. Is a rest missing at the end? Or is the tune 3 beats too long?
-
-      Entry spacings for 2 groups, best first:
-        Spacing          Clash score  Clashing  Unison
-        2 beats                    0        0%     14%
-        5 beats                    0        0%     14%
-        4 beats (1 bar)           96       14%      0%
-        3 beats                   96       14%      0%
-        1 beat                   696       85%      0%
-        6 beats                  696       85%      0%
-
-      Best: a new group every 2 beats.
-      Whole bars are easier to cue, and the best of those is 4 beats (1 bar).
-
-      No changes are needed.
-
-      No clashes remain.
-
-      It makes a round, with no clashes at all!
-      Saved round.wav: 10 seconds, with group 1 on the left and group 2 on the right.
-      """
     expect run_command(
       "- -g 2",
       input: "#first verse\nC4 D4 E4 F4 | # F4 was once #F4\nG4 A4 G4 |\n",
-    ) == CommandResult { stdout: "{expected}\n" }
+    ) == whole_report("short_last_bar")
   })
 }
 
@@ -475,171 +339,31 @@ test "a mistake in a phrase is refused, and nothing is saved" with scenarios {
 
 test "Frère Jacques keeps its phrases alike" with scenarios {
   with_tool(() => {
-    text = "[jacques C4 D4 E4 C4] | =jacques | [dormez E4 F4 G4:2] | =dormez |\n[matines G4:1/2 A4:1/2 G4:1/2 F4:1/2 E4 C4] | =matines | [ding C4 G3 C4:2] | =ding |\n"
-    expected = """
-      The tune has 32 notes and lasts 32 beats, 4 to a bar.
-
-      Entry spacings for 3 groups, best first:
-        Spacing            Clash score  Clashing  Unison
-        8 beats (2 bars)           384        8%     25%
-        12 beats (3 bars)          384        8%     25%
-        14 beats                   492        7%     29%
-        10 beats                   516        9%     20%
-        6 beats                    900       15%     25%
-        15 beats                  1080       14%     14%
-        2 beats                   1164       17%     33%
-        13 beats                  1296       15%     17%
-        11 beats                  1416       14%     15%
-        9 beats                   1560       16%     17%
-        5 beats                   1992       20%     25%
-        7 beats                   2136       19%     16%
-        3 beats                   2400       23%     25%
-        1 beat                    2712       28%     26%
-        4 beats (1 bar)            240        4%     50%  mostly unison
-
-      Best: a new group every 8 beats (2 bars).
-
-      Suggested changes, for every group to sing:
-        Where             Change    Clash score
-        bar 3 beat 2      F4 to D4  384 to 48    also bar 4 beat 2
-        bar 5 beat 2 1/2  F4 to G4  48 to 0      also bar 6 beat 2 1/2
-
-      The tune with those changes:
-      beats: 4
-      tempo: 100
-      [jacques C4 D4 E4 C4] | =jacques | [dormez E4 D4 G4:2] | =dormez |
-      [matines G4:1/2 A4:1/2 G4:1/2 G4:1/2 E4 C4] | =matines | [ding C4 G3 C4:2] | =ding |
-
-      No clashes remain.
-
-      As written, it makes a round: two groups clash 8% of the time, which passes by easily.
-      With the changes, it makes a round, with no clashes at all!
-      Saved round.wav: 49 seconds, with group 1 on the left and group 3 on the right.
-      """
-    expect run_command("- -g 3", input: text) == CommandResult { stdout: "{expected}\n" }
+    // These are its notes alone, on two lines.
+    [.., first, second, third, fourth] = frere_jacques.utf8_lossy().lines() else panic("too short")
+    text = "{first} {second}\n{third} {fourth}\n"
+    expect run_command("- -g 3", input: text) == whole_report("frere_jacques")
   })
 }
 
 test "a change in three copies counts as one" with scenarios {
   with_tool(() => {
     text = "[A A4 F4! A4 G4] | =A | E4 C4 C4 E4 | =A |\n"
-    expected = """
-      The tune has 16 notes and lasts 16 beats, 4 to a bar.
-
-      Entry spacings for 2 groups, best first:
-        Spacing            Clash score  Clashing  Unison
-        2 beats                    468       37%     31%
-        14 beats                   468       37%     31%
-        6 beats                    504       37%     25%
-        10 beats                   504       37%     25%
-        1 beat                     528       31%      6%
-        15 beats                   528       31%      6%
-        5 beats                    612       31%      0%
-        7 beats                    612       31%      0%
-        9 beats                    612       31%      0%
-        11 beats                   612       31%      0%
-        3 beats                    732       37%      6%
-        13 beats                   732       37%      6%
-        4 beats (1 bar)              0        0%     50%  mostly unison
-        8 beats (2 bars)             0        0%     50%  mostly unison
-        12 beats (3 bars)            0        0%     50%  mostly unison
-
-      Best: a new group every 2 beats.
-
-      Suggested changes, for every group to sing:
-        Where         Change    Clash score
-        bar 1 beat 4  G4 to A4  468 to 108   also bar 2 beat 4, bar 4 beat 4
-      More may help: raise --changes to see.
-
-      The tune with those changes:
-      beats: 4
-      tempo: 100
-      [A A4 F4! A4 A4] | =A | E4 C4 C4 E4 | =A |
-
-      1 clash remains, for a score of 108:
-        Score  Groups  Group ahead       Group behind      Clash
-          108  1+2     F4, bar 4 beat 2  E4, bar 3 beat 4  minor second for 1 beat
-
-      As written, it makes a rough round: two groups clash 37% of the time.
-      With the changes, it makes a round: two groups clash 6% of the time, which passes by easily.
-      Saved round.wav: 21 seconds, with group 1 on the left and group 2 on the right.
-      """
-    expect run_command("- -g 2 -c 1", input: text) == CommandResult { stdout: "{expected}\n" }
+    expect run_command("- -g 2 -c 1", input: text) == whole_report("three_copies")
   })
 }
 
 test "nothing helps if only one copy's change would" with scenarios {
   with_tool(() => {
     text = "[A F4 A4 E4 A4] | E4 D4 F4 E4 | =A |\n"
-    expected = """
-      The tune has 12 notes and lasts 12 beats, 4 to a bar.
-
-      Entry spacings for 2 groups, best first:
-        Spacing           Clash score  Clashing  Unison
-        3 beats                    96        8%     16%
-        9 beats                    96        8%     16%
-        5 beats                   276       16%      8%
-        7 beats                   276       16%      8%
-        1 beat                    444       25%      0%
-        11 beats                  444       25%      0%
-        4 beats (1 bar)           648       33%     33%
-        8 beats (2 bars)          648       33%     33%
-        2 beats                   792       41%     41%
-        10 beats                  792       41%     41%
-        6 beats                   360       16%     50%  mostly unison
-
-      Best: a new group every 3 beats.
-      Whole bars are easier to cue, and the best of those is 4 beats (1 bar).
-
-      No small change to an unlocked note helps.
-
-      1 clash remains, for a score of 96:
-        Score  Groups  Group ahead       Group behind      Clash
-           96  1+2     D4, bar 2 beat 2  E4, bar 1 beat 3  major second for 1 beat
-
-      It makes a round: two groups clash 8% of the time, which passes by easily.
-      Saved round.wav: 17 seconds, with group 1 on the left and group 2 on the right.
-      """
-    expect run_command("- -g 2", input: text) == CommandResult { stdout: "{expected}\n" }
+    expect run_command("- -g 2", input: text) == whole_report("one_copy_would_help")
   })
 }
 
 test "a change is skipped if it makes unison with every copy changed" with scenarios {
   with_tool(() => {
     text = "[A E4 E4 E4 D4] | A4 D4 F4 A4 | =A |\n"
-    expected = """
-      The tune has 12 notes and lasts 12 beats, 4 to a bar.
-
-      Entry spacings for 2 groups, best first:
-        Spacing           Clash score  Clashing  Unison
-        1 beat                    312       25%     33%
-        11 beats                  312       25%     33%
-        2 beats                   396       33%     33%
-        10 beats                  396       33%     33%
-        4 beats (1 bar)           432       33%     33%
-        8 beats (2 bars)          432       33%     33%
-        6 beats                   504       33%     33%
-        5 beats                   576       41%     16%
-        7 beats                   576       41%     16%
-        3 beats                   696       50%     25%
-        9 beats                   696       50%     25%
-
-      Best: a new group every 1 beat.
-      Whole bars are easier to cue, and the best of those is 4 beats (1 bar).
-
-      The only small changes that help would leave the groups mostly in unison.
-
-      3 clashes remain, for a score of 312:
-        Score  Groups  Group ahead       Group behind      Clash
-          120  1+2     E4, bar 1 beat 1  D4, bar 3 beat 4  major second for 1 beat  (wrap)
-           96  1+2     D4, bar 1 beat 4  E4, bar 1 beat 3  major second for 1 beat
-           96  1+2     D4, bar 3 beat 4  E4, bar 3 beat 3  major second for 1 beat
-      (wrap): the group ahead has started the tune again.
-
-      It makes a rough round: two groups clash 25% of the time.
-      Saved round.wav: 16 seconds, with group 1 on the left and group 2 on the right.
-      """
-    expect run_command("- -g 2", input: text) == CommandResult { stdout: "{expected}\n" }
+    expect run_command("- -g 2", input: text) == whole_report("copies_make_unison")
   })
 }
 
@@ -647,43 +371,7 @@ test "a phrase may span bars, lines and a comment, and its copy may begin mid-ba
   with_tool(() => {
     text =
       "beats: 3\nG4 | [turn C5 B4 # it goes on\nA4 | G4]=turn F4 |\nE4 D4 C4 | D4 E4 F4 | G4:2\n"
-    expected = """
-      The tune has 17 notes and lasts 18 beats, 3 to a bar, with a pickup of 1 beat.
-
-      Entry spacings for 3 groups, best first:
-        Spacing           Clash score  Clashing  Unison
-        2 beats                   216        5%     18%
-        4 beats                   564       12%     25%
-        6 beats (2 bars)          612       16%     11%
-        8 beats                   912       20%     11%
-        7 beats                  1080       20%     18%
-        3 beats (1 bar)          1620       35%      3%
-        5 beats                  2364       38%      7%
-        1 beat                   3336       53%     11%
-
-      Best: a new group every 2 beats.
-      Whole bars are easier to cue, and the best of those is 6 beats (2 bars).
-
-      Suggested changes, for every group to sing:
-        Where         Change    Clash score
-        bar 5 beat 3  F4 to G4  216 to 72
-        bar 1 beat 3  A4 to C5  72 to 60     also bar 3 beat 1
-
-      The tune with those changes:
-      beats: 3
-      tempo: 100
-      G4 | [turn C5 B4 C5 | G4] =turn F4 | E4 D4 C4 | D4 E4 G4 |
-      G4:2
-
-      1 clash remains, for a score of 60:
-        Score  Groups  Group ahead       Group behind      Clash
-           60  1+3     D4, bar 4 beat 2  C5, bar 3 beat 1  minor seventh for 1 beat
-
-      As written, it makes a round: two groups clash 5% of the time, which passes by easily.
-      With the changes, it makes a round: two groups clash 1% of the time, which passes by easily.
-      Saved round.wav: 25 seconds, with group 1 on the left and group 3 on the right.
-      """
-    expect run_command("- -g 3", input: text) == CommandResult { stdout: "{expected}\n" }
+    expect run_command("- -g 3", input: text) == whole_report("phrase_across_bars")
   })
 }
 
@@ -702,59 +390,8 @@ test "with --changes 0, phrases make no difference" (sample: Sample, marks: [Mar
 
 test "the changed tune is saved with its phrases, and needs no more changes" with scenarios {
   with_tool(() => {
-    text = """
-      # Frère Jacques (traditional), with each phrase marked so that its repeat stays the same
-      beats: 4
-      tempo: 120
-
-      [jacques C4 D4 E4 C4] | =jacques |
-      [dormez E4 F4 G4:2] | =dormez |
-      [matines G4:1/2 A4:1/2 G4:1/2 F4:1/2 E4 C4] | =matines |
-      [ding C4 G3 C4:2] | =ding |
-      """
-    write_file("frere.txt", "{text}\n")
-    first = """
-      The tune has 32 notes and lasts 32 beats, 4 to a bar.
-
-      Entry spacings for 3 groups, best first:
-        Spacing            Clash score  Clashing  Unison
-        8 beats (2 bars)           384        8%     25%
-        12 beats (3 bars)          384        8%     25%
-        14 beats                   492        7%     29%
-        10 beats                   516        9%     20%
-        6 beats                    900       15%     25%
-        15 beats                  1080       14%     14%
-        2 beats                   1164       17%     33%
-        13 beats                  1296       15%     17%
-        11 beats                  1416       14%     15%
-        9 beats                   1560       16%     17%
-        5 beats                   1992       20%     25%
-        7 beats                   2136       19%     16%
-        3 beats                   2400       23%     25%
-        1 beat                    2712       28%     26%
-        4 beats (1 bar)            240        4%     50%  mostly unison
-
-      Best: a new group every 8 beats (2 bars).
-
-      Suggested changes, for every group to sing:
-        Where             Change    Clash score
-        bar 3 beat 2      F4 to D4  384 to 48    also bar 4 beat 2
-        bar 5 beat 2 1/2  F4 to G4  48 to 0      also bar 6 beat 2 1/2
-
-      The tune with those changes:
-      beats: 4
-      tempo: 120
-      [jacques C4 D4 E4 C4] | =jacques | [dormez E4 D4 G4:2] | =dormez |
-      [matines G4:1/2 A4:1/2 G4:1/2 G4:1/2 E4 C4] | =matines | [ding C4 G3 C4:2] | =ding |
-
-      No clashes remain.
-
-      As written, it makes a round: two groups clash 8% of the time, which passes by easily.
-      With the changes, it makes a round, with no clashes at all!
-      Saved round.wav: 41 seconds, with group 1 on the left and group 3 on the right.
-      Saved better.txt: the tune, with 2 changes.
-      """
-    expect run_command("frere.txt -g 3 -t better.txt") == CommandResult { stdout: "{first}\n" }
+    write_file("frere.txt", frere_jacques)
+    expect run_command("frere.txt -g 3 -t better.txt") == whole_report("frere_jacques_saved")
 
     better = """
       beats: 4
@@ -764,39 +401,8 @@ test "the changed tune is saved with its phrases, and needs no more changes" wit
       """
     expect read_file("better.txt") == "{better}\n"
 
-    second = """
-      The tune has 32 notes and lasts 32 beats, 4 to a bar.
-
-      Entry spacings for 3 groups, best first:
-        Spacing            Clash score  Clashing  Unison
-        8 beats (2 bars)             0        0%     29%
-        12 beats (3 bars)            0        0%     29%
-        2 beats                    768       11%     35%
-        10 beats                   912       13%     22%
-        6 beats                    960       14%     28%
-        14 beats                  1008       14%     30%
-        15 beats                  1632       18%     15%
-        11 beats                  1704       19%     17%
-        7 beats                   1752       19%     18%
-        13 beats                  1824       20%     18%
-        3 beats                   1824       20%     27%
-        1 beat                    1872       21%     26%
-        9 beats                   1992       22%     17%
-        5 beats                   1992       23%     25%
-        4 beats (1 bar)              0        0%     54%  mostly unison
-
-      Best: a new group every 8 beats (2 bars).
-
-      No changes are needed.
-
-      No clashes remain.
-
-      It makes a round, with no clashes at all!
-      Saved round.wav: 41 seconds, with group 1 on the left and group 3 on the right.
-      Saved final.txt: the tune, with no changes.
-      """
     expect run_command("better.txt -g 3 -s 8 --save-tune final.txt")
-      == CommandResult { stdout: "{second}\n" }
+      == whole_report("frere_jacques_mended")
     expect read_file("final.txt") == "{better}\n"
   })
 }
@@ -804,111 +410,13 @@ test "the changed tune is saved with its phrases, and needs no more changes" wit
 test "I can take one change at a time, and go on from the saved tune" with scenarios {
   with_tool(() => {
     text = "# Evening song\nbeats: 3\nG3! | [call C4:1.5 D4:0.5 E4!] | F4 E4 D4 | =call | # home\nD4 B3 r | C4:2\n"
-    first = """
-      The tune has 13 notes and lasts 15 beats, 3 to a bar, with a pickup of 1 beat.
-
-      Entry spacings for 2 groups, best first:
-        Spacing            Clash score  Clashing  Unison
-        6 beats (2 bars)           216       15%     34%
-        9 beats (3 bars)           216       15%     34%
-        2 beats                    324       15%     23%
-        13 beats                   324       15%     23%
-        4 beats                    432       30%     23%
-        11 beats                   432       30%     23%
-        7 beats                    576       42%     15%
-        8 beats                    576       42%     15%
-        3 beats (1 bar)            636       53%     11%
-        12 beats (4 bars)          636       53%     11%
-        5 beats                    672       42%      7%
-        10 beats                   672       42%      7%
-        1 beat                     768       53%     15%
-        14 beats                   768       53%     15%
-
-      Best: a new group every 6 beats (2 bars).
-      Using 3 beats (1 bar), as you asked.
-
-      Suggested changes, for every group to sing:
-        Where         Change    Clash score
-        bar 4 beat 1  D4 to C4  636 to 396
-      More may help: raise --changes to see.
-
-      The tune with those changes:
-      beats: 3
-      tempo: 100
-      G3! | [call C4:3/2 D4:1/2 E4!] | F4 E4 D4 | =call | C4 B3 r |
-      C4:2
-
-      7 clashes remain, for a score of 396:
-        Score  Groups  Group ahead           Group behind          Clash
-          108  1+2     C4, bar 5 beat 2      B3, bar 4 beat 2      minor second for 1 beat
-           72  1+2     D4, bar 2 beat 3      E4, bar 1 beat 3      major second for 1 beat
-           72  1+2     E4, bar 3 beat 3      D4, bar 2 beat 3      major second for 1 beat
-           72  1+2     B3, bar 4 beat 2      C4, bar 3 beat 2      minor second for 1/2 beat
-           24  1+2     D4, bar 1 beat 2 1/2  C4, bar 5 beat 2 1/2  major second for 1/2 beat  (wrap)
-           24  1+2     E4, bar 2 beat 2 1/2  D4, bar 1 beat 2 1/2  major second for 1/2 beat
-           24  1+2     D4, bar 3 beat 2 1/2  E4, bar 2 beat 2 1/2  major second for 1/2 beat
-      (wrap): the group ahead has started the tune again.
-
-      As written, it makes a rough round: two groups clash 53% of the time.
-      With the changes, it makes a rough round: two groups clash 38% of the time.
-      Saved round.wav: 20 seconds, with group 1 on the left and group 2 on the right.
-      Saved one.txt: the tune, with 1 change.
-      """
     expect run_command("- -g 2 -s 3 -c 1 --save-tune one.txt", input: text)
-      == CommandResult { stdout: "{first}\n" }
+      == whole_report("evening_song_one")
     expect read_file("one.txt")
       == "beats: 3\ntempo: 100\nG3! | [call C4:3/2 D4:1/2 E4!] | F4 E4 D4 | =call | C4 B3 r |\nC4:2\n"
 
-    second = """
-      The tune has 13 notes and lasts 15 beats, 3 to a bar, with a pickup of 1 beat.
-
-      Entry spacings for 2 groups, best first:
-        Spacing            Clash score  Clashing  Unison
-        6 beats (2 bars)            96        7%     42%
-        9 beats (3 bars)            96        7%     42%
-        2 beats                    252       15%     23%
-        13 beats                   252       15%     23%
-        7 beats                    384       34%     15%
-        8 beats                    384       34%     15%
-        3 beats (1 bar)            396       38%     26%
-        12 beats (4 bars)          396       38%     26%
-        4 beats                    432       30%     23%
-        11 beats                   432       30%     23%
-        5 beats                    552       34%      7%
-        10 beats                   552       34%      7%
-        1 beat                     828       53%     15%
-        14 beats                   828       53%     15%
-
-      Best: a new group every 6 beats (2 bars).
-      Using 3 beats (1 bar), as you asked.
-
-      Suggested changes, for every group to sing:
-        Where         Change    Clash score
-        bar 4 beat 2  B3 to G3  396 to 216
-      More may help: raise --changes to see.
-
-      The tune with those changes:
-      beats: 3
-      tempo: 100
-      G3! | [call C4:3/2 D4:1/2 E4!] | F4 E4 D4 | =call | C4 G3 r |
-      C4:2
-
-      5 clashes remain, for a score of 216:
-        Score  Groups  Group ahead           Group behind          Clash
-           72  1+2     D4, bar 2 beat 3      E4, bar 1 beat 3      major second for 1 beat
-           72  1+2     E4, bar 3 beat 3      D4, bar 2 beat 3      major second for 1 beat
-           24  1+2     D4, bar 1 beat 2 1/2  C4, bar 5 beat 2 1/2  major second for 1/2 beat  (wrap)
-           24  1+2     E4, bar 2 beat 2 1/2  D4, bar 1 beat 2 1/2  major second for 1/2 beat
-           24  1+2     D4, bar 3 beat 2 1/2  E4, bar 2 beat 2 1/2  major second for 1/2 beat
-      (wrap): the group ahead has started the tune again.
-
-      As written, it makes a rough round: two groups clash 38% of the time.
-      With the changes, it makes a rough round: two groups clash 26% of the time.
-      Saved two.wav: 20 seconds, with group 1 on the left and group 2 on the right.
-      Saved two.txt: the tune, with 1 change.
-      """
     expect run_command("one.txt -g 2 -s 3 -c 1 -o two.wav -t two.txt")
-      == CommandResult { stdout: "{second}\n" }
+      == whole_report("evening_song_two")
     expect read_file("two.txt")
       == "beats: 3\ntempo: 100\nG3! | [call C4:3/2 D4:1/2 E4!] | F4 E4 D4 | =call | C4 G3 r |\nC4:2\n"
   })
@@ -917,40 +425,8 @@ test "I can take one change at a time, and go on from the saved tune" with scena
 test "with no changes, the tune is saved as written, in the printed form" with scenarios {
   with_tool(() => {
     write_file("songs/plain.txt", "C4 D4 E4 F4 G4 A4 G4:2\n")
-    expected = """
-      The tune has 7 notes and lasts 8 beats, 4 to a bar.
-
-      Entry spacings for 2 groups, best first:
-        Spacing          Clash score  Clashing  Unison
-        2 beats                   72       12%     12%
-        6 beats                   72       12%     12%
-        3 beats                   96       12%     12%
-        5 beats                   96       12%     12%
-        4 beats (1 bar)          144       25%      0%
-        1 beat                   696       75%     12%
-        7 beats                  696       75%     12%
-
-      Best: a new group every 2 beats.
-      Whole bars are easier to cue, and the best of those is 4 beats (1 bar).
-      Using 1 beat, as you asked.
-
-      No changes were tried.
-
-      6 clashes remain, for a score of 696:
-        Score  Groups  Group ahead       Group behind      Clash
-          144  1+2     F4, bar 1 beat 4  E4, bar 1 beat 3  minor second for 1 beat
-          120  1+2     D4, bar 1 beat 2  C4, bar 1 beat 1  major second for 1 beat
-          120  1+2     G4, bar 2 beat 1  F4, bar 1 beat 4  major second for 1 beat
-          120  1+2     A4, bar 2 beat 2  G4, bar 2 beat 1  major second for 1 beat
-           96  1+2     E4, bar 1 beat 3  D4, bar 1 beat 2  major second for 1 beat
-           96  1+2     G4, bar 2 beat 3  A4, bar 2 beat 2  major second for 1 beat
-
-      It makes a rough round: two groups clash 75% of the time.
-      Saved round.wav: 11 seconds, with group 1 on the left and group 2 on the right.
-      Saved songs/copy.txt: the tune, with no changes.
-      """
     expect run_command("songs/plain.txt -g 2 -s 1 -c 0 -t songs/copy.txt")
-      == CommandResult { stdout: "{expected}\n" }
+      == whole_report("saved_as_written")
     expect read_file("songs/copy.txt") == "beats: 4\ntempo: 100\nC4 D4 E4 F4 | G4 A4 G4:2 |\n"
   })
 }
@@ -1184,112 +660,20 @@ test "the best four-part round has four parts, though the tune has two verses" w
       =verse |
       """
     write_file("row.txt", "{text}\n")
-    expected = """
-      The tune has 54 notes and lasts 32 beats, 2 to a bar.
-
-      Entry spacings for 4 groups, best first:
-        Spacing            Clash score  Clashing  Unison
-        4 beats (2 bars)           704        8%     13%
-        5 beats                    832        9%     24%
-        3 beats                    880        9%     33%
-        7 beats                    912        8%     28%
-        9 beats                    912        8%     28%
-        6 beats (3 bars)           944       10%     22%
-        10 beats (5 bars)          944       10%     22%
-        1 beat                    1088       11%     34%
-        2 beats (1 bar)           1104       11%     22%
-        8 beats (4 bars)           256        2%     47%  two groups always in unison
-
-      Best: a new group every 4 beats (2 bars).
-
-      No changes were tried.
-
-      24 clashes remain, for a score of 704:
-        Score  Groups       Group ahead            Group behind           Clash
-           48  1+2 2+3 3+4  C4, bar 1 beat 2 2/3   D4, bar 15 beat 2 2/3  major second for 1/3 beat   (wrap)
-           48  1+2 2+3 3+4  D4, bar 2 beat 1 2/3   C4, bar 16 beat 1 2/3  major second for 1/3 beat   (wrap)
-           48  1+2 2+3 3+4  D4, bar 3 beat 1 2/3   C4, bar 1 beat 1 2/3   major second for 1/3 beat
-           48  1+2 2+3 3+4  G4, bar 5 beat 2 2/3   F4, bar 3 beat 2 2/3   major second for 1/3 beat
-           48  1+2 2+3 3+4  C4, bar 9 beat 2 2/3   D4, bar 7 beat 2 2/3   major second for 1/3 beat
-           48  1+2 2+3 3+4  D4, bar 10 beat 1 2/3  C4, bar 8 beat 1 2/3   major second for 1/3 beat
-           48  1+2 2+3 3+4  D4, bar 11 beat 1 2/3  C4, bar 9 beat 1 2/3   major second for 1/3 beat
-           48  1+2 2+3 3+4  G4, bar 13 beat 2 2/3  F4, bar 11 beat 2 2/3  major second for 1/3 beat
-           32  1+3 2+4      D4, bar 2 beat 1 2/3   E4, bar 14 beat 1 2/3  major second for 1/3 beat   (wrap)
-           32  1+3 2+4      E4, bar 6 beat 1 2/3   D4, bar 2 beat 1 2/3   major second for 1/3 beat
-           32  1+3 2+4      D4, bar 10 beat 1 2/3  E4, bar 6 beat 1 2/3   major second for 1/3 beat
-           32  1+3 2+4      E4, bar 14 beat 1 2/3  D4, bar 10 beat 1 2/3  major second for 1/3 beat
-           24  1+2 2+3 3+4  C5, bar 5 beat 1 2/3   D4, bar 3 beat 1 2/3   minor seventh for 1/3 beat
-           24  1+2 2+3 3+4  C5, bar 13 beat 1 2/3  D4, bar 11 beat 1 2/3  minor seventh for 1/3 beat
-           16  1+4          C4, bar 1 beat 1 2/3   D4, bar 11 beat 1 2/3  major second for 1/3 beat   (wrap)
-           16  1+4          F4, bar 3 beat 2 2/3   G4, bar 13 beat 2 2/3  major second for 1/3 beat   (wrap)
-           16  1+4          D4, bar 7 beat 2 2/3   C4, bar 1 beat 2 2/3   major second for 1/3 beat
-           16  1+4          C4, bar 8 beat 1 2/3   D4, bar 2 beat 1 2/3   major second for 1/3 beat
-           16  1+4          C4, bar 9 beat 1 2/3   D4, bar 3 beat 1 2/3   major second for 1/3 beat
-           16  1+4          F4, bar 11 beat 2 2/3  G4, bar 5 beat 2 2/3   major second for 1/3 beat
-           16  1+4          D4, bar 15 beat 2 2/3  C4, bar 9 beat 2 2/3   major second for 1/3 beat
-           16  1+4          C4, bar 16 beat 1 2/3  D4, bar 10 beat 1 2/3  major second for 1/3 beat
-            8  1+4          D4, bar 3 beat 1 2/3   C5, bar 13 beat 1 2/3  minor seventh for 1/3 beat  (wrap)
-            8  1+4          D4, bar 11 beat 1 2/3  C5, bar 5 beat 1 2/3   minor seventh for 1/3 beat
-      (wrap): the group ahead has started the tune again.
-
-      It makes a round: two groups clash 8% of the time, which passes by easily.
-      Saved round.wav: 48 seconds, with group 1 on the left and group 4 on the right.
-      """
-    expect run_command("row.txt -g 4 -c 0") == CommandResult { stdout: "{expected}\n" }
+    expect run_command("row.txt -g 4 -c 0") == whole_report("two_verses")
   })
 }
 
 test "it's hardly a round if two groups differ only in their octaves" with scenarios {
   with_tool(() => {
-    expected = """
-      The tune has 7 notes and lasts 8 beats, 4 to a bar.
-
-      Entry spacings for 3 groups, best first:
-        Spacing  Clash score  Clashing  Unison
-        1 beat             0        0%     33%
-        3 beats            0        0%     33%
-        2 beats            0        0%     42%  two groups always in unison
-
-      Best: a new group every 1 beat.
-      Using 2 beats, as you asked.
-
-      No changes are needed.
-
-      No clashes remain.
-
-      It's hardly a round: two groups are always in unison.
-      Saved round.wav: 13 seconds, with group 1 on the left and group 3 on the right.
-      """
     expect run_command("- -g 3 -s 2", input: "C4:2.0 E4:.5 G4:1/2 r | C5 C5 E4:1/2 G3:1/2 r |\n")
-      == CommandResult { stdout: "{expected}\n" }
+      == whole_report("octaves_apart")
   })
 }
 
 test "a change is skipped if it would leave two groups always in unison" with scenarios {
   with_tool(() => {
-    expected = """
-      The tune has 8 notes and lasts 8 beats, 4 to a bar.
-
-      Entry spacings for 3 groups, best first:
-        Spacing  Clash score  Clashing  Unison
-        2 beats          144        8%     25%
-        1 beat           672       25%      8%
-        3 beats          672       25%      8%
-
-      Best: a new group every 2 beats.
-
-      The only small changes that help would leave the groups mostly in unison.
-
-      2 clashes remain, for a score of 144:
-        Score  Groups  Group ahead       Group behind      Clash
-           72  1+3     G4, bar 1 beat 2  F4, bar 2 beat 2  major second for 1 beat  (wrap)
-           72  1+3     F4, bar 2 beat 2  G4, bar 1 beat 2  major second for 1 beat
-      (wrap): the group ahead has started the tune again.
-
-      It makes a round: two groups clash 8% of the time, which passes by easily.
-      Saved round.wav: 13 seconds, with group 1 on the left and group 3 on the right.
-      """
     expect run_command("- -g 3", input: "D4 G4 G4 C4 | D4 F4 G4 C4 |\n")
-      == CommandResult { stdout: "{expected}\n" }
+      == whole_report("change_leaves_two_in_unison")
   })
 }
