@@ -37,10 +37,10 @@ pub fn save(text: Str, path: Path) {
   }
 }
 
-type Occupant = same_text | stream_or_folder
+type AllowedOccupant = same_text | stream_or_folder
 
 // Says what's at a name that isn't free, or fails if that makes the name taken.
-fn allowed_occupant(text: Str, path: Path) -> Occupant {
+fn allowed_occupant(text: Str, path: Path) -> AllowedOccupant {
   if already_holds(path, text) { return :same_text }
   if names.is_stream_or_folder(path) { return :stream_or_folder }
   fail Refusal.name_taken
