@@ -1,9 +1,14 @@
 // What the command does with --out.
 import server/scenarios {
-  check_all_or_nothing, read_file, read_file_bytes, run_command, write_file,
+  CommandResult, check_all_or_nothing, read_file, read_file_bytes, run_command, write_file,
 }
 import sim
 import ../main { refusal, scale, with_tool }
+import ./occupants { Occupant, run_harmlessly }
+
+fn may_be_a_tune() -> CommandResult {
+  refusal(2, "--out isn't a WAV and may be a tune, so choose another")
+}
 
 // What's saved
 
@@ -23,41 +28,29 @@ test "the sound is of the repaired tune" with scenarios {
 
 test "the tune is never overwritten" with scenarios {
   with_tool(() => {
-    expect run_command("tune -o {each("tune", "./tune")}")
+    expect run_harmlessly("tune -o {each("tune", "./tune")}")
       == refusal(2, "the sound would overwrite the tune, so choose another --out")
-    expect read_file("tune") == scale
   })
 }
 
 test "a piped tune is never overwritten, even if it was edited on the way" with scenarios {
   with_tool(() => {
-    expect run_command("- -o tune", input: each(scale, "C4 E4 G4 E4"))
-      == refusal(2, "--out isn't a WAV and may be a tune, so choose another")
-    expect read_file("tune") == scale
+    expect run_harmlessly("- -o tune", input: each(scale, "C4 E4 G4 E4")) == may_be_a_tune()
   })
 }
 
 test "the sound replaces a WAV or an empty file, and nothing else" with scenarios {
   with_tool(() => {
-    (contents, is_replaced) = each(
-      ("", true),
-      ("RIFFsizeWAVE and the rest", true),
-      ("C4 E4", false),
-      ("RIFFsizeAVI and the rest", false),
-      ("# A big WAVE\nC4 E4", false),
-    )
-    write_file("round.wav", contents)
-    expect run_command(each("tune", "-"), input: scale).exit_code == if is_replaced { 0 } else { 2 }
-    expect (read_file("round.wav") == contents) == not is_replaced
-  })
-}
-
-test "another tune is never overwritten" with scenarios {
-  with_tool(() => {
-    write_file("other", "C4 E4 G4 E4")
-    expect run_command("-o other tune")
-      == refusal(2, "--out isn't a WAV and may be a tune, so choose another")
-    expect read_file("other") == "C4 E4 G4 E4"
+    (name, arguments, input) =
+      each(("round.wav", "tune", scale), ("round.wav", "-", scale), ("other", "-o other tune", ""))
+    occupant = each(Occupant.all)
+    write_file(name, occupant.contents)
+    if occupant.may_sound_replace {
+      expect run_command(arguments, input: input).exit_code == 0
+      expect read_file(name) != occupant.contents
+    } else {
+      expect run_harmlessly(arguments, input: input) == may_be_a_tune()
+    }
   })
 }
 
@@ -73,7 +66,7 @@ test "a tune that arrives while the sound is being mixed is refused" with scenar
       _ => write_file("x", scale),
     )
 
-    expect result == refusal(2, "--out isn't a WAV and may be a tune, so choose another")
+    expect result == may_be_a_tune()
     expect read_file("x") == scale
   })
 }
@@ -98,7 +91,7 @@ fn fate_of_tune(operation: Int, before: Text?) -> Fate? {
 
   if try was_saved { return :came_after_the_wav }
   if read_file("x") != scale { return :lost }
-  expect result == refusal(2, "--out isn't a WAV and may be a tune, so choose another")
+  expect result == may_be_a_tune()
   :refused
 }
 

@@ -9,8 +9,13 @@ import ../notation
 import ../repairs
 import ../samples { Mark, Sample }
 import ../spacings
+import ./occupants { Occupant, all_files, run_harmlessly, triad }
 
-const triad = "beats: 4\ntempo: 1000\nC4 E4 G4\n"
+const two_bars = "C4 D4 E4 F4 | G4 A4 G4:2 |\n"
+
+fn name_taken() -> CommandResult {
+  refusal(2, "--save-tune needs a new name, since it never replaces anything")
+}
 
 // What's saved
 
@@ -107,53 +112,39 @@ test "the WAV sings the saved tune, and saving it only adds a line" (
 
 // A name that's taken
 
-fn name_taken() -> CommandResult {
-  refusal(2, "--save-tune needs a new name, since it never replaces anything")
-}
-
-test "saving the tune never overwrites mine, another, or one that was saved before" with scenarios {
+test "a file takes its name, unless it holds exactly the text to be saved" with scenarios {
   with_tool(() => {
-    write_file("other", "C4 H4 # not finished")
-    expect run_command("- -t earlier", input: "tempo: 1000\nC4 E4 G4").exit_code == 0
-    name = each("tune", "./tune", "other", "earlier")
-    contents = read_file(name) else panic("no {name}")
-    expect run_command("{each("tune", "-")} -t {name}", input: scale) == name_taken()
-    expect read_file(name) == contents
-  })
-}
-
-test "a file counts as the saved tune only if it holds exactly that text" with scenarios {
-  with_tool(() => {
-    (contents, is_saved) = each(
-      ("", false),
-      ("RIFFsizeWAVE and the rest", false),
-      ("beats: 4\ntempo: 1000\nC4 E4 G4\n", true),
-      ("beats: 4\ntempo: 1000\nC4 E4 A4\n", false),
-      ("beats: 4\ntempo: 1000\nC4 E4 G4\n# mine", false),
-      ("RIFFsizeAVI and the rest", false),
+    (name, arguments, input) = each(
+      ("old", "-", triad),
+      ("other", "tune", scale),
+      ("other", "-", scale),
+      ("me.wav", "- -g 2", two_bars),
+      ("empty.txt", "- -g 2", two_bars),
     )
-    write_file("old", contents)
-    expect run_command("- -t old", input: triad).exit_code == if is_saved { 0 } else { 2 }
-    expect read_file("old") == contents
-  })
-}
-
-test "the saved tune doesn't replace my recording, or an empty file" with scenarios {
-  with_tool(() => {
-    (name, contents) = each(("me.wav", "RIFF0000WAVEfmt my own recording"), ("empty.txt", ""))
-    write_file(name, contents)
-    expect run_command("- -g 2 -t {name}", input: "C4 D4 E4 F4 | G4 A4 G4:2 |\n") == name_taken()
-    expect read_file(name) == contents
+    occupant = each(Occupant.all)
+    write_file(name, occupant.contents)
+    if input == triad and occupant is :the_triad {
+      expect run_command("{arguments} -t {name}", input: input).exit_code == 0
+      expect read_file(name) == triad
+    } else {
+      expect run_harmlessly("{arguments} -t {name}", input: input) == name_taken()
+    }
   })
 }
 
 test "whatever a file holds, --save-tune leaves it alone" (contents: List<u8>, is_wav: Bool)
     with scenarios {
   with_tool(() => {
-    held = concat([if is_wav { "RIFFsizeWAVE" } else { "" }, contents])
-    write_file("old", held)
-    expect run_command("- -t old", input: triad) == name_taken()
-    expect read_file_bytes("old") == held
+    write_file("old", concat([if is_wav { "RIFFsizeWAVE" } else { "" }, contents]))
+    expect run_harmlessly("- -t old", input: triad) == name_taken()
+  })
+}
+
+test "saving the tune never overwrites mine, or one that was saved before" with scenarios {
+  with_tool(() => {
+    expect run_command("- -t earlier", input: "tempo: 1000\nC4 E4 G4").exit_code == 0
+    arguments = "{each("tune", "-")} -t {each("tune", "./tune", "earlier")}"
+    expect run_harmlessly(arguments, input: scale) == name_taken()
   })
 }
 
@@ -179,10 +170,8 @@ test "the tune and the sound can't share a file" with scenarios {
       _ = run_command("-", input: triad)
     }
 
-    before = (read_file_bytes("round.wav"), read_file_bytes("both"))
-    expect run_command("tune {each("-t round.wav", "-t ./round.wav", "-t both -o ./both")}")
+    expect run_harmlessly("tune {each("-t round.wav", "-t ./round.wav", "-t both -o ./both")}")
       == refusal(2, "the tune would overwrite the sound, so --save-tune needs a new name")
-    expect (read_file_bytes("round.wav"), read_file_bytes("both")) == before
   })
 }
 
@@ -190,37 +179,24 @@ test "after a refused --save-tune, the WAV still sings the tune that was saved" 
   with_tool(() => {
     text = frere_jacques.utf8_lossy().replace("tempo: 120", "tempo: 1000")
     expect run_command("- -c 1 -t better.txt", input: text).exit_code == 0
-    sound = read_file_bytes("round.wav")
-    expect run_command("- -c 2 -t better.txt", input: text) == name_taken()
-    expect read_file_bytes("round.wav") == sound
+    expect run_harmlessly("- -c 2 -t better.txt", input: text) == name_taken()
   })
 }
 
 test "a refused --save-tune makes no WAV" with scenarios {
   with_tool(() => {
-    write_file("better.txt", "E4 D4 C4:2 |\n")
-    text = "C4 D4 E4 F4 | G4 A4 G4:2 |\n"
-    expect run_command("- -g 2 -o unsaved.wav -t better.txt", input: text) == name_taken()
+    write_file("better.txt", Occupant.one_bar.contents)
+    expect run_harmlessly("- -g 2 -o unsaved.wav -t better.txt", input: two_bars) == name_taken()
     expect run_command("unsaved.wav -g 2") == refusal(2, `"unsaved.wav": no such file or folder`)
   })
 }
 
-type Occupant =
-  | nothing
-  | empty_file
-  | recording
-  | other_tune
-  | same_tune
-  | link_to_other
-  | broken_link
+type Entry = nothing | file | link_to_other | broken_link
 
-fn occupy(name: Literal, other: Literal, occupant: Occupant) {
-  match occupant {
+fn occupy_each_way(name: Literal, other: Literal) {
+  match each(Entry.all) {
     :nothing => {}
-    :empty_file => write_file(name, "")
-    :recording => write_file(name, "RIFFsizeWAVE and the rest")
-    :other_tune => write_file(name, scale)
-    :same_tune => write_file(name, triad)
+    :file => write_file(name, each(Occupant.empty_file, :old_wav, :the_scale, :the_triad).contents)
     :link_to_other => make_link(name, other)
     :broken_link => make_link(name, "gone")
   }
@@ -230,12 +206,10 @@ fn make_link(name: Literal, target: Literal) {
   scenarios.main_host().run_function(() => file_details.make_symlink("{target}", "{name}"))
 }
 
-fn all_files() -> Map<Text, List<u8>> { scenarios.main_host().edit_disk(disk => copy disk.files) }
-
 test "whatever has the two names, a run that exits with 2 changes no file" with scenarios {
   with_tool(() => {
-    occupy("sound", "text", each(Occupant.all))
-    occupy("text", "sound", each(Occupant.all))
+    occupy_each_way("sound", "text")
+    occupy_each_way("text", "sound")
     before = all_files()
     result = run_command("- -o sound -t text", input: triad)
     if result.exit_code == 0 {
