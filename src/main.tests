@@ -5,6 +5,7 @@ import server/scenarios { CommandResult, read_file_bytes, run_command, write_fil
 const reports = embed "../test/reports/"
 pub const frere_jacques: [u8] = embed "../tunes/frere-jacques-phrases.txt"
 pub const scale = "tempo: 1000\nC4! D4 E4 F4 | G4 F4 E4:3/2 r:0.5  # up and down\n"
+pub const two_bars = "C4 D4 E4 F4 | G4 A4 G4:2 |\n"
 
 // The machine begins with `scale` in a file named tune.
 pub fn with_tool(scene: fn()) {
@@ -82,16 +83,23 @@ test "a long last bar is refused if a bar line closes it, or else queried" with 
   })
 }
 
+test "a long last bar that meets the pickup needs no tie" with scenarios {
+  with_tool(() => {
+    expect run_command("- -g 3", input: "C4 | D4 E4 F4 G4 A4 B4 C5 |\n")
+      == whole_report("bar_line_left_out")
+  })
+}
+
 test "the groups have to fit in the tune" with scenarios {
   with_tool(() => {
     expect run_command("tune -g 8").exit_code == 0
     expect run_command("tune -g 9")
       == refusal(1, "a tune of 8 beats is over before group 9 comes in")
     expect run_command("tune -s 3").stdout.contains("Using 3 beats, as you asked.")
-    expect run_command("tune -s 4") == refusal(
-      1,
-      "a tune of 8 beats is over before group 3 comes in, unless --spacing is at most 3",
-    )
+    too_wide =
+      refusal(1, "a tune of 8 beats is over before group 3 comes in, unless --spacing is at most 3")
+    expect run_command("tune -s 4") == too_wide
+    expect run_command("- -g 3 -s 4", input: two_bars) == too_wide
     expect run_command("tune -g 1").exit_code == 2
     expect run_command("tune -s 0").exit_code == 2
   })

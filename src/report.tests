@@ -10,6 +10,15 @@ test "the whole report" with scenarios {
   })
 }
 
+test "the whole report for five groups, with a pickup" with scenarios {
+  with_tool(() => {
+    expect run_command(
+      "- --groups 5 --changes 1",
+      input: "beats: 6\ntempo: 180\nA3 | D4:2 F#4 A4:2 Bb4! | A4:3 F#4:2\n",
+    ) == whole_report("five_groups")
+  })
+}
+
 // Spacings
 
 test "the best four-part round has four parts, though the tune has two verses" with scenarios {
@@ -86,11 +95,27 @@ test "a round that's only just rough isn't said to clash 15% of the time" with s
   })
 }
 
+test "the shortest clash is listed, and counts toward the verdict" with scenarios {
+  with_tool(() => {
+    expect run_command(
+      "- -g 2 -c 0",
+      input: "G4 G4 C4 E4 | F4 G4 D4 F4 | D4 C4 E4 C4 | C4:23/24 D4:1/24\n",
+    ) == whole_report("just_over_the_limit")
+  })
+}
+
 test "a tune that's still in unison after its repairs isn't called a round" with scenarios {
   with_tool(() => {
     printed = run_command("- -g 2 -s 4", input: "D4 C4 G4 C4 | D4 D4 C4 C4").stdout
     expect printed.contains("No clashes remain.\n\n")
     expect printed.contains("\nWith the changes, it's hardly a round")
+  })
+}
+
+test "it isn't a round if the groups never sing together" with scenarios {
+  with_tool(() => {
+    expect run_command("- -g 2 -s 4", input: "C4 E4 r:2 | r:4 |\n")
+      == whole_report("never_together")
   })
 }
 

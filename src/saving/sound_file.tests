@@ -3,7 +3,7 @@ import server/scenarios {
   CommandResult, check_all_or_nothing, read_file, read_file_bytes, run_command, write_file,
 }
 import sim
-import ../main { refusal, scale, with_tool }
+import ../main { refusal, scale, two_bars, with_tool }
 import ./occupants { Occupant, run_harmlessly }
 
 fn may_be_a_tune() -> CommandResult {
@@ -41,8 +41,12 @@ test "a piped tune is never overwritten, even if it was edited on the way" with 
 
 test "the sound replaces a WAV or an empty file, and nothing else" with scenarios {
   with_tool(() => {
-    (name, arguments, input) =
-      each(("round.wav", "tune", scale), ("round.wav", "-", scale), ("other", "-o other tune", ""))
+    (name, arguments, input) = each(
+      ("round.wav", "tune", scale),
+      ("round.wav", "-", scale),
+      ("other", "-o other tune", ""),
+      ("other.txt", "- -g 2 -o other.txt", two_bars),
+    )
     occupant = each(Occupant.all)
     write_file(name, occupant.contents)
     if occupant.may_sound_replace {

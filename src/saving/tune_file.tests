@@ -4,14 +4,12 @@ import server/scenarios {
   CommandResult, check_all_or_nothing, check_concurrent, read_file, read_file_bytes, run_command,
   write_file,
 }
-import ../main { frere_jacques, refusal, scale, whole_report, with_tool }
+import ../main { frere_jacques, refusal, scale, two_bars, whole_report, with_tool }
 import ../notation
 import ../repairs
 import ../samples { Mark, Sample }
 import ../spacings
 import ./occupants { Occupant, all_files, run_harmlessly, triad }
-
-const two_bars = "C4 D4 E4 F4 | G4 A4 G4:2 |\n"
 
 fn name_taken() -> CommandResult {
   refusal(2, "--save-tune needs a new name, since it never replaces anything")
@@ -132,6 +130,15 @@ test "a file takes its name, unless it holds exactly the text to be saved" with 
   })
 }
 
+test "a file that holds the tune already is reported as saved" with scenarios {
+  with_tool(() => {
+    text = "beats: 4\ntempo: 100\n{two_bars}"
+    write_file("again.txt", text)
+    expect run_command("- -g 2 -t again.txt", input: two_bars) == whole_report("saved_already")
+    expect read_file("again.txt") == text
+  })
+}
+
 test "whatever a file holds, --save-tune leaves it alone" (contents: List<u8>, is_wav: Bool)
     with scenarios {
   with_tool(() => {
@@ -170,8 +177,10 @@ test "the tune and the sound can't share a file" with scenarios {
       _ = run_command("-", input: triad)
     }
 
+    shared_file = refusal(2, "the tune would overwrite the sound, so --save-tune needs a new name")
     expect run_harmlessly("tune {each("-t round.wav", "-t ./round.wav", "-t both -o ./both")}")
-      == refusal(2, "the tune would overwrite the sound, so --save-tune needs a new name")
+      == shared_file
+    expect run_harmlessly("- -g 2 -t ./round.wav", input: two_bars) == shared_file
   })
 }
 
