@@ -158,7 +158,7 @@ pub spec fn is_stuck(original: Tune, current: Tune, round: Round, stop: Stop) ->
 fn has_harmony(song: Tune, round: Round) -> Bool {
   claim result == spacings.makes_harmony(score.timeline(song), round)
 
-  not spacings.blend(score.timeline(song), round).is_thin()
+  spacings.blend(score.timeline(song), round).has_harmony()
 }
 
 type Search = found(Repair) | stuck(Stop)

@@ -76,7 +76,7 @@ fn sound_of(note: tune.Note) -> Sound {
     else panic("not a sample's pitch")
 }
 
-fn is_harmony(sample: Sample) -> Bool { sample.listen(sample.spacing).is_harmony() }
+fn model_has_harmony(sample: Sample) -> Bool { sample.listen(sample.spacing).has_harmony() }
 
 // `rank` is the new score, the size of the move and the index at which the note is first sung.
 data Change { rank: (Int, Int, Int), is_skipped: Bool }
@@ -92,7 +92,7 @@ fn helpful_changes(marked: Marked, current: Sample) -> List<Change> {
         changed = marked.with_sound(current, at, other.sound)
         found.push(Change {
           rank: (changed.model_score(), (other_key - key).abs(), marked.first_sung[at]),
-          is_skipped: is_harmony(current) and not is_harmony(changed),
+          is_skipped: model_has_harmony(current) and not model_has_harmony(changed),
         })
       }
     }
@@ -134,7 +134,7 @@ test "with phrases, the model changes every copy too" (sample: Sample, marks: [M
   check_against_model(sample.marked(marks) else return)
 }
 
-test "the model agrees where a change could double a part" (verses: TwoVerses) {
+test "the model agrees where a change could leave two groups always in unison" (verses: TwoVerses) {
   sample = verses.sample(each(3, 4)) else return
   check_against_model(sample.marked([]) else panic("nothing was replaced"))
 }

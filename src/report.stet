@@ -4,7 +4,7 @@ import ./clashes { Clash, Place }
 import ./notation
 import ./repairs { Stop, Suggestions }
 import ./score { Round }
-import ./spacings { Blend, Rating }
+import ./spacings { Blend, NoHarmony, Rating }
 import ./tune { Meter, Tune, ticks_per_beat }
 
 // Frère Jacques and Row Your Boat both come in under this, as they're usually sung.
@@ -49,19 +49,24 @@ pub fn summary(song: Tune) -> Text {
   text
 }
 
-// This rounds down, so that only a thin spacing shows 50% in unison.
+// This rounds down, so that only a spacing that's mostly unison shows 50% in unison.
 fn percent(ticks: Int, blend: Blend) -> Text {
+  if blend.together == 0 { return "-" }
   whole = 100 * ticks / blend.together
   if whole == 0 and ticks > 0 { "<1%" } else { "{whole}%" }
+}
+
+table remark_without_harmony(reason: NoHarmony) -> Str {
+  :never_together       => "the groups never sing together"
+  :mostly_unison        => "mostly unison"
+  :two_always_in_unison => "two groups always in unison"
 }
 
 fn rating_row(song: Tune, rating: Rating) -> List<Text> {
   blend = rating.blend
   var row: List<Text> = ["  {spacing_name(song, rating.round)}", "{rating.score}"]
-  if blend.together == 0 { return row + ["-", "-", "the groups never sing together"] }
   row += [percent(blend.clashing, blend), percent(blend.in_unison, blend)]
-  if blend.is_mostly_unison() { return row + ["mostly unison"] }
-  if blend.has_doubled_part { row.push("two groups always in unison") }
+  if blend.why_no_harmony() is some(reason) { row.push(remark_without_harmony(reason)) }
   row
 }
 
@@ -76,7 +81,7 @@ pub fn ranking(song: Tune, ratings: [Rating], chosen: Round) -> Text {
   text += "\nBest: a new group every {spacing_name(song, best.round)}.\n"
 
   if not best.is_whole_bars
-      and ratings.first_where(rating => rating.is_whole_bars and not rating.blend.is_thin())
+      and ratings.first_where(rating => rating.is_whole_bars and rating.blend.has_harmony())
         is some(easier) {
     text += "Whole bars are easier to cue, and the best of those is {spacing_name(song, easier.round)}.\n"
   }
@@ -173,16 +178,14 @@ pub fn clash_list(song: Tune, round: Round, found: [Clash]) -> Text {
   text
 }
 
+table verdict_without_harmony(reason: NoHarmony) -> Str {
+  :never_together       => "It isn't a round: the groups never sing together.\n"
+  :mostly_unison        => "It's hardly a round: the groups are mostly in unison.\n"
+  :two_always_in_unison => "It's hardly a round: two groups are always in unison.\n"
+}
+
 fn verdict(blend: Blend) -> Text {
-  if blend.together == 0 { return "It isn't a round: the groups never sing together.\n" }
-  if blend.is_mostly_unison() {
-    return "It's hardly a round: the groups are mostly in unison.\n"
-  }
-
-  if blend.has_doubled_part {
-    return "It's hardly a round: two groups are always in unison.\n"
-  }
-
+  if blend.why_no_harmony() is some(reason) { return verdict_without_harmony(reason) }
   if blend.clashing == 0 { return "It makes a round, with no clashes at all!\n" }
 
   share = "{percent(blend.clashing, blend)} of the time"

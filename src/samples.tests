@@ -151,10 +151,12 @@ pub data Heard {
   together: Int = 0,
   clashing: Int = 0,
   in_unison: Int = 0,
-  has_doubled_part: Bool = false,
+  has_two_always_in_unison: Bool = false,
 }
 
-pub fn Heard.is_harmony(self) -> Bool { 2 * @in_unison < @together and not @has_doubled_part }
+pub fn Heard.has_harmony(self) -> Bool {
+  2 * @in_unison < @together and not @has_two_always_in_unison
+}
 
 pub fn Sample.model_score(self) -> Int { @listen(@spacing).score }
 
@@ -184,7 +186,7 @@ pub fn Sample.listen(self, spacing: Int) -> Heard {
 
   tunes_heard =
     parts.map(part => part[all_in..all_in + once.size].map(((key, _)) => key.map(k => k % 12)))
-  var heard = Heard { has_doubled_part: Set.of(tunes_heard).size < @groups }
+  var heard = Heard { has_two_always_in_unison: Set.of(tunes_heard).size < @groups }
   for now in all_in..all_in + once.size {
     for later in 0..@groups {
       for earlier in 0..later {

@@ -5,25 +5,36 @@ import ./score { Groups, Measure, Round, Spacing, Tick }
 import ./tune { Tune, ticks_per_beat }
 
 // `together` is how long pairs of groups both sing, in ticks added up over the pairs. The next two
-// say how much of that clashes, and how much is on the same note or its octave. A part is doubled
-// if two groups are always in unison.
+// say how much of that clashes, and how much is on the same note or its octave.
 pub data Blend {
   together: Int = 0,
   clashing: Int = 0,
   in_unison: Int = 0,
-  has_doubled_part: Bool = false,
+  has_two_always_in_unison: Bool = false,
 }
 
 pub data Rating { round: Round, score: Int, blend: Blend, is_whole_bars: Bool }
 
-pub fn Blend.is_mostly_unison(self) -> Bool {
+// This is also true of groups that never sing together.
+fn Blend.is_mostly_unison(self) -> Bool {
   claim result == (2 * @in_unison >= @together)
 
   @in_unison >= @together - @in_unison
 }
 
 // Unison never clashes, and nor does taking turns, but neither makes a round.
-pub fn Blend.is_thin(self) -> Bool { @is_mostly_unison() or @has_doubled_part }
+pub type NoHarmony = never_together | mostly_unison | two_always_in_unison
+
+// The first reason that fits, or none if the groups make real harmony.
+pub fn Blend.why_no_harmony(self) -> NoHarmony? {
+  if @is_mostly_unison() {
+    return if @together == 0 { :never_together } else { :mostly_unison }
+  }
+
+  if @has_two_always_in_unison { :two_always_in_unison } else { none }
+}
+
+pub fn Blend.has_harmony(self) -> Bool { @why_no_harmony() is none }
 
 // The total over every pair of groups, for one whole turn of the loop.
 pub spec fn measured(what: Measure, line: [Tick], round: Round) -> Int {
@@ -34,7 +45,7 @@ pub spec fn is_blend_of(line: [Tick], round: Round, found: Blend) -> Bool {
   found.together == measured(:together, line, round)
     and found.clashing == measured(:clashing, line, round)
     and found.in_unison == measured(:in_unison, line, round)
-    and found.has_doubled_part == not all_parts_differ(line, round)
+    and found.has_two_always_in_unison == not no_two_always_in_unison(line, round)
 }
 
 // They're on the same note, octaves aside, or both resting.
@@ -53,19 +64,22 @@ pub spec fn always_in_unison(line: [Tick], entry: Int, later_entry: Int) -> Bool
   }
 }
 
-pub spec fn all_parts_differ(line: [Tick], round: Round) -> Bool {
+pub spec fn no_two_always_in_unison(line: [Tick], round: Round) -> Bool {
   gap = round.spacing * ticks_per_beat
   every later in 1..round.groups {
     every earlier in 0..later { not always_in_unison(line, earlier * gap, later * gap) }
   }
 }
 
-// Pairs of groups are on different notes for more than half of the time that they both sing, and no
-// two groups are always in unison.
+// Real harmony, as README.md defines it: pairs of groups are on different notes for more than half
+// of the time that they both sing, and no two groups are always in unison.
+//
+// It's opaque so that the prover only looks inside as a last resort. The proofs of the repairs just
+// pass this fact along, and unfolding it sends `best_repair`'s into a much longer search.
 pub spec fn makes_harmony(line: [Tick], round: Round) -> Bool {
   opaque
   2 * measured(:in_unison, line, round) < measured(:together, line, round)
-    and all_parts_differ(line, round)
+    and no_two_always_in_unison(line, round)
 }
 
 // The widest spacing that brings the last group in before the first has finished, or 0 if there's
@@ -104,7 +118,7 @@ fn pair_blend(line: [Tick], lag: Int) -> Blend {
 }
 
 // Whether a group that's `lag` ticks behind another is always in unison with it.
-fn is_double(line: [Tick], lag: Int) -> Bool {
+fn is_always_in_unison(line: [Tick], lag: Int) -> Bool {
   claim result == always_in_unison(line, 0, lag)
 
   for tick, leader in line {
@@ -120,12 +134,12 @@ fn is_double(line: [Tick], lag: Int) -> Bool {
 }
 
 // Pairs that are equally far apart hear the same, so it's enough to try those with the first group.
-fn has_doubled_part(line: [Tick], round: Round) -> Bool {
-  claim result == not all_parts_differ(line, round)
+fn has_two_always_in_unison(line: [Tick], round: Round) -> Bool {
+  claim result == not no_two_always_in_unison(line, round)
 
   spec gap = round.spacing * ticks_per_beat
   for group in 1..round.groups {
-    if is_double(line, round.entry(group)) { return true }
+    if is_always_in_unison(line, round.entry(group)) { return true }
   }
 
   proof first_group_stands_for_all(line, gap, round.groups)
@@ -136,7 +150,7 @@ pub fn blend(line: [Tick], round: Round) -> Blend {
   claim is_blend_of(line, round, result)
 
   spec gap = round.spacing * ticks_per_beat
-  var found = Blend { has_doubled_part: has_doubled_part(line, round) }
+  var found = Blend { has_two_always_in_unison: has_two_always_in_unison(line, round) }
   for apart in 1..round.groups {
     invariant found.together == score.by_distance(:together, line, gap, round.groups, apart)
     invariant found.clashing == score.by_distance(:clashing, line, gap, round.groups, apart)
@@ -172,12 +186,13 @@ pub fn ranked(song: Tune, groups: Groups) -> List<Rating> {
     is_blend_of(score.timeline(song), rating.round, rating.blend)
   }
 
-  // Nothing that makes real harmony beats the first, and a thin spacing is only a last resort.
+  // Nothing that makes real harmony beats the first, and a spacing without it is only a last
+  // resort.
   claim every rating in result {
-    if result[0].blend.is_thin() {
-      rating.blend.is_thin() and result[0].score <= rating.score
+    if result[0].blend.has_harmony() {
+      not rating.blend.has_harmony() or result[0].score <= rating.score
     } else {
-      rating.blend.is_thin() or result[0].score <= rating.score
+      not rating.blend.has_harmony() and result[0].score <= rating.score
     }
   }
 
@@ -205,7 +220,7 @@ pub fn ranked(song: Tune, groups: Groups) -> List<Rating> {
   // The sort is stable, so the narrower spacing wins a complete tie.
   ratings.sort_by(
     rating => (
-      rating.blend.is_thin(),
+      not rating.blend.has_harmony(),
       rating.score,
       not rating.is_whole_bars,
       rating.blend.in_unison,
