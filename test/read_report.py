@@ -14,10 +14,47 @@ from fractions import Fraction
 
 KEYS = {"G3": 55, "Bb3": 58, "Cb4": 59, "C4": 60, "C#4": 61, "D4": 62, "Eb4": 63, "E4": 64,
         "F4": 65, "F#4": 66, "A4": 69, "B#4": 72, "D5": 74, "r": None}
-CLASHES = {1: ("minor second", 3), 2: ("major second", 2), 6: ("tritone", 2),
-           10: ("minor seventh", 1), 11: ("major seventh", 3)}
+Interval = collections.namedtuple("Interval", "title harshness")
+CLASHES = {1: Interval("minor second", 3), 2: Interval("major second", 2), 6: Interval("tritone", 2),
+           10: Interval("minor seventh", 1), 11: Interval("major seventh", 3)}
 
+# The reasons for no real harmony, as a spacing's row gives them, and the verdict for each.
+NEVER_TOGETHER = "the groups never sing together"
+MOSTLY_UNISON = "mostly unison"
+TWO_IN_UNISON = "two groups always in unison"
+VERDICTS = {NEVER_TOGETHER: "it isn't a round",
+            MOSTLY_UNISON: "it's hardly a round: the groups are mostly in unison.",
+            TWO_IN_UNISON: "it's hardly a round: two groups are always in unison."}
+
+
+# The model: what the groups sing, and what the report should say about it.
+
+# A 24th of a beat. `note` is an index into the tune written out in full.
 Tick = collections.namedtuple("Tick", "note name bar beat weight")
+
+# A pair of groups that both sing at one tick. `at` is the place of the group ahead.
+Meeting = collections.namedtuple("Meeting", "pair at ahead behind semitones points is_wrap")
+
+# The three times are in ticks, added up over the pairs of groups.
+Rating = collections.namedtuple("Rating", "score together clashing unison why_no_harmony")
+
+
+def is_strong(beat, per_bar):
+    """Whether a beat has a weight of 3. The first beat of the bar is 0."""
+    if per_bar % 3 == 0:
+        return beat % 3 == 0
+    return per_bar >= 4 and 2 * beat == per_bar
+
+
+def weight(ticks_into_bar, per_bar):
+    beat, ticks_into_beat = divmod(ticks_into_bar, 24)
+    if ticks_into_beat >= 12:
+        return 1
+    if beat == 0:
+        return 4
+    if is_strong(beat, per_bar):
+        return 3
+    return 2
 
 
 def ticks_of(notes, per_bar, pickup):
@@ -25,22 +62,79 @@ def ticks_of(notes, per_bar, pickup):
     for index, (name, length) in enumerate(notes):
         for _ in range(length):
             bar, into = divmod(len(ticks) - pickup, 24 * per_bar)
-            strong = range(0, per_bar, 3) if per_bar % 3 == 0 else [per_bar / 2] * (per_bar >= 4)
-            weight = 1 if into % 24 >= 12 else 4 if into < 24 else 3 if into // 24 in strong else 2
-            ticks.append(Tick(index, name, bar + 1, 1 + Fraction(into, 24), weight))
+            ticks.append(Tick(index, name, bar + 1, 1 + Fraction(into, 24), weight(into, per_bar)))
     return ticks
 
 
 def meetings(ticks, groups, spacing):
     """Follows each pair of groups through one turn of the earlier group."""
-    for earlier, later in itertools.combinations(range(1, groups + 1), 2):
+    for pair in itertools.combinations(range(1, groups + 1), 2):
+        earlier, later = pair
+        lag = (later - earlier) * spacing * 24
         for at, ahead in enumerate(ticks):
-            behind_at = at - (later - earlier) * spacing * 24
-            behind = ticks[behind_at]
-            if "r" not in (ahead.name, behind.name):
-                apart = abs(KEYS[ahead.name] - KEYS[behind.name]) % 12
-                points = CLASHES.get(apart, ("", 0))[1] * max(ahead.weight, behind.weight)
-                yield (earlier, later), at, ahead, behind, apart, points, behind_at < 0
+            behind = ticks[at - lag]
+            if ahead.name == "r" or behind.name == "r":
+                continue
+            semitones = abs(KEYS[ahead.name] - KEYS[behind.name]) % 12
+            points = 0
+            if semitones in CLASHES:
+                points = CLASHES[semitones].harshness * max(ahead.weight, behind.weight)
+            yield Meeting(pair, at, ahead, behind, semitones, points, at < lag)
+
+
+def has_two_always_in_unison(ticks, groups, spacing):
+    """Whether two groups sing the same notes, octaves aside, and rest at the same times."""
+    notes = [None if tick.name == "r" else KEYS[tick.name] % 12 for tick in ticks]
+    entries = [group * spacing * 24 for group in range(groups)]
+    parts = [notes[-entry:] + notes[:-entry] for entry in entries]
+    return any(one == other for one, other in itertools.combinations(parts, 2))
+
+
+def rate(ticks, groups, spacing):
+    score = together = clashing = unison = 0
+    for meeting in meetings(ticks, groups, spacing):
+        score += meeting.points
+        together += 1
+        if meeting.points > 0:
+            clashing += 1
+        if meeting.semitones == 0:
+            unison += 1
+
+    if together == 0:
+        why_no_harmony = NEVER_TOGETHER
+    elif 2 * unison >= together:
+        why_no_harmony = MOSTLY_UNISON
+    elif has_two_always_in_unison(ticks, groups, spacing):
+        why_no_harmony = TWO_IN_UNISON
+    else:
+        why_no_harmony = None
+    return Rating(score, together, clashing, unison, why_no_harmony)
+
+
+def percent(part, whole):
+    if whole == 0:
+        return "-"
+    if 0 < 100 * part < whole:
+        return "<1%"
+    return f"{100 * part // whole}%"
+
+
+def rating_row(rating):
+    row = [str(rating.score), percent(rating.clashing, rating.together), percent(rating.unison, rating.together)]
+    if rating.why_no_harmony:
+        row.append(rating.why_no_harmony)
+    return row
+
+
+def verdict(rating):
+    """How the verdict begins."""
+    if rating.why_no_harmony:
+        return VERDICTS[rating.why_no_harmony]
+    if rating.clashing == 0:
+        return "it makes a round, with no clashes"
+    if 100 * rating.clashing <= 15 * rating.together:
+        return "it makes a round:"
+    return "it makes a rough round:"
 
 
 def beats(number):
@@ -49,50 +143,38 @@ def beats(number):
 
 
 def place(tick):
-    return f"{f'bar {tick.bar}' if tick.bar else 'pickup'} beat {beats(tick.beat)}"
+    bar = f"bar {tick.bar}" if tick.bar else "pickup"
+    return f"{bar} beat {beats(tick.beat)}"
 
 
-def is_doubled(ticks, groups, spacing):
-    """Whether two groups sing the same notes, octaves aside, and rest at the same times."""
-    notes = [None if tick.name == "r" else KEYS[tick.name] % 12 for tick in ticks]
-    parts = {tuple(notes[(now - group * spacing * 24) % len(notes)] for now in range(len(notes))) for group in range(groups)}
-    return len(parts) < groups
-
-
-def rating(ticks, groups, spacing):
-    met = [(apart, points) for *_, apart, points, _ in meetings(ticks, groups, spacing)]
-    if not met:
-        return ["0", "-", "-", "the groups never sing together"]
-    clashing, unison = sum(points > 0 for _, points in met), sum(apart == 0 for apart, _ in met)
-    shares = ["<1%" if 0 < 100 * n < len(met) else f"{100 * n // len(met)}%" for n in (clashing, unison)]
-    remark = ["mostly unison"] * (2 * unison >= len(met)) or ["two groups always in unison"] * is_doubled(ticks, groups, spacing)
-    return [str(sum(points for _, points in met))] + shares + remark
+def continues(earlier, later):
+    """Whether the same groups are on the same two notes, one tick later."""
+    return (later.pair == earlier.pair and later.at == earlier.at + 1
+            and later.ahead.note == earlier.ahead.note and later.behind.note == earlier.behind.note)
 
 
 def clashes(ticks, groups, spacing):
     """A row for each pair of groups, and each stretch for which the same two notes clash."""
-    heard = [meeting for meeting in meetings(ticks, groups, spacing) if meeting[5]]
-    runs = itertools.groupby(enumerate(heard), lambda m: (m[1][0], m[1][1] - m[0], m[1][2].note, m[1][3].note))
-    for _, run in runs:
-        run = [meeting for _, meeting in run]
-        pair, _, ahead, behind, apart, _, is_wrap = run[0]
-        length = f"{beats(Fraction(len(run), 24))} {'beats' if len(run) > 24 else 'beat'}"
-        yield (pair, sum(meeting[5] for meeting in run), f"{ahead.name}, {place(ahead)}",
-               f"{behind.name}, {place(behind)}", f"{CLASHES[apart][0]} for {length}", *["(wrap)"] * is_wrap)
+    stretches = []
+    for meeting in meetings(ticks, groups, spacing):
+        if meeting.points == 0:
+            continue
+        if stretches and continues(stretches[-1][-1], meeting):
+            stretches[-1].append(meeting)
+        else:
+            stretches.append([meeting])
 
-
-def verdict(ticks, groups, spacing):
-    met = [(apart, points) for *_, apart, points, _ in meetings(ticks, groups, spacing)]
-    clashing = sum(points > 0 for _, points in met)
-    if not met:
-        return "it isn't a round"
-    if 2 * sum(apart == 0 for apart, _ in met) >= len(met):
-        return "it's hardly a round: the groups are mostly in unison."
-    if is_doubled(ticks, groups, spacing):
-        return "it's hardly a round: two groups are always in unison."
-    if not clashing:
-        return "it makes a round, with no clashes"
-    return "it makes a rough round:" if 100 * clashing > 15 * len(met) else "it makes a round:"
+    for stretch in stretches:
+        first = stretch[0]
+        length = f"{beats(Fraction(len(stretch), 24))} {'beats' if len(stretch) > 24 else 'beat'}"
+        row = [first.pair,
+               sum(meeting.points for meeting in stretch),
+               f"{first.ahead.name}, {place(first.ahead)}",
+               f"{first.behind.name}, {place(first.behind)}",
+               f"{CLASHES[first.semitones].title} for {length}"]
+        if first.is_wrap:
+            row.append("(wrap)")
+        yield tuple(row)
 
 
 def table(report, heading):
@@ -160,7 +242,7 @@ def check(chooser, has_phrases, has_two_verses=False):
     context = f"{groups} groups:\n{tune}\n\n{report}"
 
     ticks = ticks_of([notes[at] for at in order], per_bar, pickup)
-    rated = {s: rating(ticks, groups, s) for s in range(1, len(ticks)) if (groups - 1) * s * 24 < len(ticks)}
+    rated = {s: rating_row(rate(ticks, groups, s)) for s in range(1, len(ticks)) if (groups - 1) * s * 24 < len(ticks)}
     assert {int(name.split()[0]): rest for name, *rest in table(report, "Unison")} == rated, context
     spacing = int(re.search(r"Best: a new group every (\d+)", report)[1])
     in_harmony = {s: int(row[0]) for s, row in rated.items() if len(row) == 3}
@@ -172,20 +254,20 @@ def check(chooser, has_phrases, has_two_verses=False):
 
     # Make each change at the place that the report gives.
     changes = table(report, "  Where")
-    verdicts = [verdict(ticks, groups, spacing)]
+    verdicts = [verdict(rate(ticks, groups, spacing))]
     for where, change, scores, *also in changes:
         index = order[next(tick.note for tick in ticks if place(tick) == where)]
         starts = [next(run) for note, run in itertools.groupby(ticks, lambda tick: tick.note) if order[note] == index]
         first, *copies = map(place, starts)
         assert where == first and also == ["also " + ", ".join(copies)] * bool(copies), context
-        before = int(rating(ticks, groups, spacing)[0])
+        before = rate(ticks, groups, spacing).score
         old, new = change.split(" to ")
         assert notes[index][0] == old and not locks[index], context
         notes[index] = (new, notes[index][1])
         ticks = ticks_of([notes[at] for at in order], per_bar, pickup)
-        after = int(rating(ticks, groups, spacing)[0])
+        after = rate(ticks, groups, spacing).score
         assert scores == f"{before} to {after}" and after < before, context
-        verdicts.append(verdict(ticks, groups, spacing))
+        verdicts.append(verdict(rate(ticks, groups, spacing)))
         assert "hardly" in verdicts[-2] or "hardly" not in verdicts[-1], context
 
     openings = [f"As written, {verdicts[0]}", f"With the changes, {verdicts[-1]}"] if changes else [verdicts[0].capitalize()]
