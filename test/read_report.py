@@ -5,6 +5,7 @@ The proofs stop at the parser and at the report's wording. This goes from text t
 model that's written from README.md and NOTES.md, in every meter and with sharps and flats.
 """
 import collections
+import dataclasses
 import itertools
 import os
 import random
@@ -25,6 +26,98 @@ TWO_IN_UNISON = "two groups always in unison"
 VERDICTS = {NEVER_TOGETHER: "it isn't a round",
             MOSTLY_UNISON: "it's hardly a round: the groups are mostly in unison.",
             TWO_IN_UNISON: "it's hardly a round: two groups are always in unison."}
+
+
+# Tunes, and how they're drawn.
+
+# `lock` is "!" or "".
+Note = collections.namedtuple("Note", "name ticks lock")
+
+# A note with any brackets around it, or a copy. `sings` has an index for each written note in it.
+Piece = collections.namedtuple("Piece", "template sings")
+
+
+@dataclasses.dataclass
+class Tune:
+    per_bar: int
+    pickup: int  # in ticks
+    notes: list  # as written, so without the copies
+    pieces: list
+
+    def sung(self):
+        """For each note of the tune written out in full, its index among the written notes."""
+        return [index for piece in self.pieces for index in piece.sings]
+
+    def with_pitch(self, index, name):
+        notes = list(self.notes)
+        notes[index] = notes[index]._replace(name=name)
+        return dataclasses.replace(self, notes=notes)
+
+
+def one_verse(chooser, pitches, groups):
+    """Names and lengths. The last note is long enough for every group to come in."""
+    notes = [(chooser.choice(pitches), chooser.choice([1, 8, 12, 24, 24, 36, 60])) for _ in range(9)]
+    return notes + [("C4", 24 * groups)]
+
+
+def two_verses(chooser, pitches, groups):
+    """A short verse that's sung twice, perhaps with another first note."""
+    one_verse(chooser, pitches, groups)  # Without these draws, each seed would give another tune.
+    verse = [chooser.choice(pitches) for _ in range(groups)]
+    if chooser.randint(0, 1) == 1:
+        verse.append("C4")
+    names = verse + verse
+    if all(name == "r" for name in names):
+        names.append("C4")
+    if chooser.random() < 0.5:
+        names[0] = "D4"
+    return [(name, 24) for name in names]
+
+
+def without_phrases(_chooser, count):
+    return [Piece("{}", [index]) for index in range(count)]
+
+
+def with_phrases(chooser, count):
+    pieces, phrases, at = [], {}, 0
+    while at < count:
+        size = min(chooser.randint(0, 3), count - at)
+        if size == 0:
+            pieces.append(Piece("{}", [at]))
+            at += 1
+        else:
+            name = "abcdefghij"[len(phrases)]
+            phrases[name] = list(range(at, at + size))
+            templates = ["{}"] * size
+            templates[0] = f"[{name} " + templates[0]
+            templates[-1] += "]"
+            pieces += [Piece(template, [index]) for template, index in zip(templates, phrases[name])]
+            at += size
+        if phrases and chooser.random() < 0.5:
+            name = chooser.choice(list(phrases))
+            pieces.append(Piece(f"={name}", phrases[name]))
+    return pieces
+
+
+def draw(seed, draw_notes, lay_out):
+    """A tune, and a number of groups to sing it."""
+    chooser = random.Random(seed)
+    per_bar, groups = chooser.randint(1, 12), chooser.randint(2, 6)
+    drawn = draw_notes(chooser, chooser.sample(list(KEYS), 6), groups)
+    _, first_ticks = drawn[0]
+    pickup = first_ticks if first_ticks < 24 * per_bar and chooser.random() < 0.5 else 0
+    notes = [Note(name, ticks, chooser.choice(["", "", "!"])) for name, ticks in drawn]
+    return Tune(per_bar, pickup, notes, lay_out(chooser, len(notes))), groups
+
+
+def typed(tune):
+    """The text that the program is given. Its only bar line is the pickup's."""
+    words = []
+    for piece in tune.pieces:
+        note = tune.notes[piece.sings[0]]
+        words.append(piece.template.format(f"{note.name}:{note.ticks}/24{note.lock}"))
+    bar_line = "|" if tune.pickup else ""
+    return f"beats: {tune.per_bar}\ntempo: 1000\n{words[0]} {bar_line} {' '.join(words[1:])}"
 
 
 # The model: what the groups sing, and what the report should say about it.
@@ -57,12 +150,13 @@ def weight(ticks_into_bar, per_bar):
     return 2
 
 
-def ticks_of(notes, per_bar, pickup):
+def ticks_of(tune):
     ticks = []
-    for index, (name, length) in enumerate(notes):
-        for _ in range(length):
-            bar, into = divmod(len(ticks) - pickup, 24 * per_bar)
-            ticks.append(Tick(index, name, bar + 1, 1 + Fraction(into, 24), weight(into, per_bar)))
+    for index, written in enumerate(tune.sung()):
+        note = tune.notes[written]
+        for _ in range(note.ticks):
+            bar, into = divmod(len(ticks) - tune.pickup, 24 * tune.per_bar)
+            ticks.append(Tick(index, note.name, bar + 1, 1 + Fraction(into, 24), weight(into, tune.per_bar)))
     return ticks
 
 
@@ -177,9 +271,43 @@ def clashes(ticks, groups, spacing):
         yield tuple(row)
 
 
+def places_sung(tune):
+    """For each written note, the place where it's first sung, and then those of its copies."""
+    places, sung = [[] for _ in tune.notes], tune.sung()
+    for index, ticks in itertools.groupby(ticks_of(tune), lambda tick: tick.note):
+        places[sung[index]].append(place(next(ticks)))
+    return places
+
+
+def printed(tune):
+    text, ticks, bars = "", 0, 0
+    for piece in tune.pieces:
+        note = tune.notes[piece.sings[0]]
+        length = "" if note.ticks == 24 else f":{Fraction(note.ticks, 24)}"
+        text += piece.template.format(note.name + length + note.lock) + " "
+        ticks += sum(tune.notes[index].ticks for index in piece.sings)
+        if ticks == tune.pickup:
+            text += "| "
+        elif (ticks - tune.pickup) % (24 * tune.per_bar) == 0:
+            bars += 1
+            text += "|\n" if bars % 4 == 0 else "| "
+    return f"beats: {tune.per_bar}\ntempo: 1000\n{text.strip()}"
+
+
+# Reading the report.
+
+# `also` is a list with the cell about copies, or else is empty.
+Change = collections.namedtuple("Change", "where old new scores also")
+
+
 def table(report, heading):
     rows = report.partition(heading)[2].splitlines()[1:]
     return [re.split("  +", row.strip()) for row in itertools.takewhile(lambda row: row.startswith("  "), rows)]
+
+
+def listed_changes(report):
+    return [Change(where, *change.split(" to "), scores, also)
+            for where, change, scores, *also in table(report, "  Where")]
 
 
 def listed_clashes(report):
@@ -192,100 +320,100 @@ def listed_clashes(report):
         yield from ((pair, Fraction(int(points), len(pairs)), *rest) for pair in pairs)
 
 
-def with_phrases(chooser, count):
-    """Lays out `count` notes as pieces: a template, and the written notes that it sings."""
-    pieces, phrases, at = [], {}, 0
-    while at < count:
-        size = min(chooser.randint(0, 3), count - at)
-        name = "abcdefghij"[len(phrases)]
-        if size:
-            phrases[name] = list(range(at, at + size))
-        for index in range(at, at + max(size, 1)):
-            pieces.append((f"[{name} " * (size > 0 and index == at) + "{}" + "]" * (index == at + size - 1), [index]))
-        at += max(size, 1)
-        if phrases and chooser.random() < 0.5:
-            name = chooser.choice(list(phrases))
-            pieces.append((f"={name}", phrases[name]))
-    return pieces
+# A check for each section of the report.
+
+def check_ranking(report, tune, groups):
+    """Returns the spacing that's said to be best."""
+    ticks = ticks_of(tune)
+    spacings = [spacing for spacing in range(1, len(ticks)) if (groups - 1) * spacing * 24 < len(ticks)]
+    ratings = {spacing: rate(ticks, groups, spacing) for spacing in spacings}
+    rows = {int(name.split()[0]): rest for name, *rest in table(report, "Unison")}
+    assert rows == {spacing: rating_row(rating) for spacing, rating in ratings.items()}
+
+    best = int(re.search(r"Best: a new group every (\d+)", report)[1])
+    in_harmony = {spacing: rating.score for spacing, rating in ratings.items() if not rating.why_no_harmony}
+    if in_harmony:
+        assert in_harmony[best] == min(in_harmony.values())
+
+    whole_bars = {spacing: score for spacing, score in in_harmony.items() if spacing % tune.per_bar == 0}
+    hint = re.search(r"the best of those is (\d+)", report)
+    if whole_bars and best % tune.per_bar != 0:
+        assert hint and whole_bars[int(hint[1])] == min(whole_bars.values())
+    else:
+        assert not hint
+    return best
 
 
-def printed(pieces, notes, locks, per_bar, pickup):
-    text, sung, bars = "", 0, 0
-    for template, indexes in pieces:
-        name, length = notes[indexes[0]]
-        text += template.format(name + f":{Fraction(length, 24)}" * (length != 24) + locks[indexes[0]]) + " "
-        sung += sum(notes[index][1] for index in indexes)
-        if (sung - pickup) % (24 * per_bar) == 0:
-            bars += sung > pickup
-            text += "|\n" if sung > pickup and bars % 4 == 0 else "| "
-    return text.strip()
+def check_changes(report, tune, groups, spacing):
+    """Makes each change at the place that the report gives, and returns the tune with them all."""
+    changes = listed_changes(report)
+    places = places_sung(tune)
+    first_places = [first for first, *_ in places]
+    before = rate(ticks_of(tune), groups, spacing)
+    for change in changes:
+        index = first_places.index(change.where)
+        copies = places[index][1:]
+        assert change.also == (["also " + ", ".join(copies)] if copies else [])
+        assert tune.notes[index].name == change.old and not tune.notes[index].lock
 
-
-def check(chooser, has_phrases, has_two_verses=False):
-    per_bar, groups = chooser.randint(1, 12), chooser.randint(2, 6)
-    pitches = chooser.sample(list(KEYS), 6)
-    notes = [(chooser.choice(pitches), chooser.choice([1, 8, 12, 24, 24, 36, 60])) for _ in range(9)]
-    notes.append(("C4", 24 * groups))
-    if has_two_verses:
-        notes = [(chooser.choice(pitches), 24) for _ in range(groups)] + [("C4", 24)] * chooser.randint(0, 1)
-        notes = notes * 2 + [("C4", 24)] * all(name == "r" for name, _ in notes)
-        if chooser.random() < 0.5:
-            notes[0] = ("D4", 24)
-    pickup = notes[0][1] if notes[0][1] < 24 * per_bar and chooser.random() < 0.5 else 0
-    locks = [chooser.choice(["", "", "!"]) for _ in notes]
-    pieces = with_phrases(chooser, len(notes)) if has_phrases else [("{}", [at]) for at in range(len(notes))]
-    order = [index for _, indexes in pieces for index in indexes]
-    words = [template.format(f"{notes[at][0]}:{notes[at][1]}/24{locks[at]}") for template, (at, *_) in pieces]
-    tune = f"beats: {per_bar}\ntempo: 1000\n{words[0]} {'|' * bool(pickup)} {' '.join(words[1:])}"
-    command = [os.environ["PROGRAM"], "-", "-g", str(groups), "-o", "/dev/null"]
-    report = subprocess.run(command, input=tune, text=True, stdout=subprocess.PIPE, check=True).stdout
-    context = f"{groups} groups:\n{tune}\n\n{report}"
-
-    ticks = ticks_of([notes[at] for at in order], per_bar, pickup)
-    rated = {s: rating_row(rate(ticks, groups, s)) for s in range(1, len(ticks)) if (groups - 1) * s * 24 < len(ticks)}
-    assert {int(name.split()[0]): rest for name, *rest in table(report, "Unison")} == rated, context
-    spacing = int(re.search(r"Best: a new group every (\d+)", report)[1])
-    in_harmony = {s: int(row[0]) for s, row in rated.items() if len(row) == 3}
-    assert not in_harmony or in_harmony[spacing] == min(in_harmony.values()), context
-    whole_bars = {s: points for s, points in in_harmony.items() if s % per_bar == 0}
-    easier = re.search(r"the best of those is (\d+)", report)
-    assert bool(easier) == bool(whole_bars and spacing % per_bar), context
-    assert not easier or whole_bars[int(easier[1])] == min(whole_bars.values()), context
-
-    # Make each change at the place that the report gives.
-    changes = table(report, "  Where")
-    verdicts = [verdict(rate(ticks, groups, spacing))]
-    for where, change, scores, *also in changes:
-        index = order[next(tick.note for tick in ticks if place(tick) == where)]
-        starts = [next(run) for note, run in itertools.groupby(ticks, lambda tick: tick.note) if order[note] == index]
-        first, *copies = map(place, starts)
-        assert where == first and also == ["also " + ", ".join(copies)] * bool(copies), context
-        before = rate(ticks, groups, spacing).score
-        old, new = change.split(" to ")
-        assert notes[index][0] == old and not locks[index], context
-        notes[index] = (new, notes[index][1])
-        ticks = ticks_of([notes[at] for at in order], per_bar, pickup)
-        after = rate(ticks, groups, spacing).score
-        assert scores == f"{before} to {after}" and after < before, context
-        verdicts.append(verdict(rate(ticks, groups, spacing)))
-        assert "hardly" in verdicts[-2] or "hardly" not in verdicts[-1], context
-
-    openings = [f"As written, {verdicts[0]}", f"With the changes, {verdicts[-1]}"] if changes else [verdicts[0].capitalize()]
-    said = report.split("\n\n")[-1].splitlines()[:-1]
-    assert len(said) == len(openings) and all(map(str.startswith, said, openings)), context
+        tune = tune.with_pitch(index, change.new)
+        after = rate(ticks_of(tune), groups, spacing)
+        assert change.scores == f"{before.score} to {after.score}" and after.score < before.score
+        if not before.why_no_harmony:
+            assert not after.why_no_harmony
+        before = after
 
     if changes:
-        written = report.split("with those changes:\n")[1].split("\n\n")[0]
-        assert written == f"beats: {per_bar}\ntempo: 1000\n{printed(pieces, notes, locks, per_bar, pickup)}", context
-
-    listed = sorted(listed_clashes(report))
-    assert listed == sorted(clashes(ticks, groups, spacing)), context
-    return changes, listed, report
+        assert report.split("with those changes:\n")[1].split("\n\n")[0] == printed(tune)
+    return tune
 
 
-plain = [check(random.Random(seed), False) for seed in range(150)]
-assert sum(1 for changes, listed, _ in plain if changes and listed) > 50, "too few tunes had clashes"
-phrased = [check(random.Random(seed), True) for seed in range(150)]
-assert sum(any(len(row) == 4 for row in changes) for changes, *_ in phrased) > 50, "too few copies were changed"
-verses = [check(random.Random(seed), False, True) for seed in range(150)]
-assert sum("always in unison" in report for *_, report in verses) > 10, "too few parts were doubled"
+def check_clashes(report, repaired, groups, spacing):
+    assert sorted(listed_clashes(report)) == sorted(clashes(ticks_of(repaired), groups, spacing))
+
+
+def check_verdicts(report, tune, repaired, groups, spacing):
+    as_written = verdict(rate(ticks_of(tune), groups, spacing))
+    if listed_changes(report):
+        with_changes = verdict(rate(ticks_of(repaired), groups, spacing))
+        openings = [f"As written, {as_written}", f"With the changes, {with_changes}"]
+    else:
+        openings = [as_written.capitalize()]
+    *said, _saved = report.split("\n\n")[-1].splitlines()
+    assert len(said) == len(openings)
+    assert all(line.startswith(opening) for line, opening in zip(said, openings))
+
+
+def run(tune, groups):
+    command = [os.environ["PROGRAM"], "-", "-g", str(groups), "-o", "/dev/null"]
+    return subprocess.run(command, input=typed(tune), text=True, stdout=subprocess.PIPE, check=True).stdout
+
+
+def checked_report(tune, groups):
+    report = run(tune, groups)
+    try:
+        spacing = check_ranking(report, tune, groups)
+        repaired = check_changes(report, tune, groups, spacing)
+        check_clashes(report, repaired, groups, spacing)
+        check_verdicts(report, tune, repaired, groups, spacing)
+    except Exception as error:
+        raise AssertionError(f"{groups} groups:\n{typed(tune)}\n\n{report}") from error
+    return report
+
+
+def checked_reports(draw_notes, lay_out):
+    return [checked_report(*draw(seed, draw_notes, lay_out)) for seed in range(150)]
+
+
+# Each kind of tune has to reach the part of the report that it's drawn for.
+plain = checked_reports(one_verse, without_phrases)
+with_clashes = [report for report in plain if listed_changes(report) and list(listed_clashes(report))]
+assert len(with_clashes) > 50, "too few tunes had clashes"
+
+phrased = checked_reports(one_verse, with_phrases)
+with_copies = [report for report in phrased if any(change.also for change in listed_changes(report))]
+assert len(with_copies) > 50, "too few copies were changed"
+
+verses = checked_reports(two_verses, without_phrases)
+in_unison = [report for report in verses if "always in unison" in report]
+assert len(in_unison) > 10, "too few tunes had two groups always in unison"
