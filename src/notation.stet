@@ -34,6 +34,7 @@ type Reader {
   tune: Tune = Tune(),
   ticks: Int = 0,
   has_bar_line: Bool = false,
+  line_of_last_bar: Int = 0,
   bar_start: Int = 0,  // The tick of the latest bar line that was in the right place.
   // A bar line in the wrong place isn't a mistake at once, since a tune may end on a short bar.
   is_after_uneven_bar: Bool = false,
@@ -41,42 +42,37 @@ type Reader {
 }
 
 pub fn parse(text: Str) -> Tune {
-  var reader = Reader {}, line_of_last_bar = 0
-  for index, line in lines_of(text) {
-    (words, comment_start) = cut_comment(line)
-    if words.first() is some(name) and name is "beats:" | "tempo:" {
-      reader.set(name, words[1..].join(" ")) catch problem {
-        fail Mistake { line: index + 1, word: name, problem }
-      }
-    } else {
-      for word in words {
-        if word == "|" { line_of_last_bar = index + 1 }
-        reader.add(word, index + 1) catch problem {
-          fail Mistake { line: index + 1, word, problem }
-        }
+  var reader = Reader {}
+  for index, line in lines_of(text) { reader.add_line(line, index + 1) }
+  reader.check_ending()
+  reader.tune
+}
 
-        // A small file's copies could fill the memory, long before the whole tune is measured.
-        if word.starts_with("=") and recording.is_past_saving(reader.ticks, reader.tune.tempo) {
-          fail recording.TooLong {}
-        }
-      }
-    }
-
-    if comment_start is some(word) and is_sharp_first(word) {
-      fail Mistake { line: index + 1, word, problem: :sharp_first }
+fn Reader.add_line(edit self, text: Str, line: Int) {
+  (words, comment_start) = cut_comment(text)
+  if words.first() is some(name) and name is "beats:" | "tempo:" {
+    @set(name, words[1..].join(" ")) catch problem { fail Mistake { line, word: name, problem } }
+  } else {
+    for word in words {
+      @add(word, line) catch Problem(problem) { fail Mistake { line, word, problem } }
     }
   }
 
-  if reader.open_phrase is some(open) {
+  if comment_start is some(word) and is_sharp_first(word) {
+    fail Mistake { line, word, problem: :sharp_first }
+  }
+}
+
+fn Reader.check_ending(self) {
+  if @open_phrase is some(open) {
     fail Mistake { line: open.line, word: "[{open.name}", problem: :unclosed_phrase }
   }
 
-  if reader.ends_on_long_bar() {
-    fail Mistake { line: line_of_last_bar, word: "|", problem: :long_last_bar }
+  if @ends_on_long_bar() {
+    fail Mistake { line: @line_of_last_bar, word: "|", problem: :long_last_bar }
   }
 
-  if reader.tune.notes.all(note => note.pitch is none) { fail NoNotes {} }
-  reader.tune
+  if @tune.notes.all(note => note.pitch is none) { fail NoNotes {} }
 }
 
 // Old Macs and word processors end lines in other ways, and a comment has to stop at those too.
@@ -116,7 +112,7 @@ fn Reader.set(edit self, name: Str, value: Str) {
 }
 
 fn Reader.add(edit self, word: Str, line: Int) {
-  if word == "|" { return @add_bar_line() }
+  if word == "|" { return @add_bar_line(line) }
   if word == "]" { return @close_phrase() }
   if word.strip_prefix("[") is some(name) { return @begin_phrase(name, line) }
   if @is_after_uneven_bar { fail Problem.uneven_bar }
@@ -151,10 +147,14 @@ fn Reader.add_copy(edit self, name: Str) {
     @ticks += @tune.notes[first].ticks
     @tune.add_copy(first)
   }
+
+  // A small file's copies could fill the memory, long before the whole tune is measured.
+  if recording.is_past_saving(@ticks, @tune.tempo) { fail recording.TooLong {} }
 }
 
 // A short first bar is a pickup. Any other bar line only checks the lengths before it.
-fn Reader.add_bar_line(edit self) {
+fn Reader.add_bar_line(edit self, line: Int) {
+  @line_of_last_bar = line
   if @ticks == 0 { return }
   if not @has_bar_line and @ticks < @tune.meter.bar_ticks() { @tune.meter.pickup = @ticks }
   @has_bar_line = true
@@ -162,8 +162,9 @@ fn Reader.add_bar_line(edit self) {
   if not @is_after_uneven_bar { @bar_start = @ticks }
 }
 
-// The closing bar line may cut a bar short. After more than a bar, as when a note is tied over, it
-// has to leave just the room that the pickup needs.
+// The closing bar line may cut a bar short. After more than a bar, it has to leave just the room
+// that the pickup needs. That's read as if a bar line were left out, whether or not a note spans
+// it.
 fn Reader.ends_on_long_bar(self) -> Bool {
   bar = @tune.meter.bar_ticks()
   @is_after_uneven_bar and @ticks - @bar_start > bar and @ticks % bar != 0

@@ -92,7 +92,7 @@ test "a last bar that's too long is refused" {
   ) fails Mistake { problem: :long_last_bar, .. }
 }
 
-test "a last bar may be short, or tied over to meet the pickup" {
+test "a last bar may be short, or run on to meet the pickup" {
   expect parse(each("C4:4 | C4:3 ||", "G3 | C4:4 | C4:4 |", "G3 | C4:4 | C4:7 |")) succeeds
 }
 
