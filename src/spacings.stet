@@ -75,7 +75,7 @@ pub spec fn no_two_always_in_unison(line: [Tick], round: Round) -> Bool {
 // of the time that they both sing, and no two groups are always in unison.
 //
 // It's opaque so that the prover only looks inside as a last resort. The proofs of the repairs just
-// pass this fact along, and unfolding it sends `best_repair`'s into a much longer search.
+// pass this fact along, and if it's unfolded, the search for `best_repair`'s runs out of time.
 pub spec fn makes_harmony(line: [Tick], round: Round) -> Bool {
   opaque
   2 * measured(:in_unison, line, round) < measured(:together, line, round)
