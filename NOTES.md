@@ -35,13 +35,9 @@
 - The printed tune has a bar line after each note, rest, `]` or copy that ends a bar or the pickup, and never just before a `]`. Lines break after every fourth bar line that's printed, leaving out the pickup's.
 - If no change is made, and a skipped one would have lowered the score, the report says that the only small changes that help would leave the groups mostly in unison, even if it's just two groups that would always be. It doesn't mention skipped changes otherwise.
 - A clash is listed once for all the pairs of groups that are equally far apart, at the place where it begins.
-- With real harmony, a verdict is "a round" if pairs clash for at most 15% of the time that they both sing, and "a rough round" above that.
 - Percentages are rounded down, so a rough round that clashes for less than 16% is said to clash "just over 15%".
 - In the WAV, the tempo is rounded to a whole number of samples for each 24th of a beat.
 
 ### Files
 - At `--save-tune`, a link counts as what it leads to, and one in a circle leads nowhere. A file that may not be read is a taken name. A folder or a named pipe gets exit 3.
-- `/dev/null`, `/dev/stdout`, `/dev/stderr` and `/dev/fd/3` and the like are devices, and take the tune's text. That holds even if the shell has sent one to a file, as in `-t /dev/stdout > file`, so long as the file is empty.
-- A tune that arrives at `--out` during a run is refused like one that was there at the start, but only once the mixing is over.
-- `--save-tune` can't name the WAV's own file, by any name. That's a wrong option.
-- On a disk that ignores case, two new names that differ only in case aren't seen to be one file. The WAV is saved, and `--save-tune` then finds its name taken.
+- `/dev/stderr` and `/dev/fd/3` and the like count as devices in the same way as `/dev/stdout`. One that leads to a file that isn't empty counts as that file.
